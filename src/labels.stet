@@ -40,64 +40,79 @@ pub fn Label.read(text: Str) -> Label? {
 }
 
 // Returns `count` labels in order, all above `low` and below `high`, and none of them taken.
-pub fn fit(low: Label, high: Label?, count: Size, is_taken: fn(Label) -> Bool) -> List<Label> {
-  require high is none or high is some(limit) and low < limit
-
-  if count == 0 { return [] }
-  if high is some(limit) {
-    // Halving the gap keeps the suffixes short, and leaves room around each of them.
-    middle = free_between(low, limit, is_taken)
-    before = fit(low, middle, count / 2, is_taken)
-    return before + [middle] + fit(middle, limit, count - count / 2 - 1, is_taken)
+pub fn fit(low: Label, high: Label?, count: Size, taken: Set<Label>) -> List<Label> {
+  require is_below(low, high)
+  claim result.size == count
+  claim every label in result { low < label and not taken.has(label) }
+  claim if high is some(limit) {
+    every label in result { label < limit }
   }
 
-  var labels = List<Label>(), last = copy low
+  claim every at in 1..result.size { result[at - 1] < result[at] }
+
+  if count == 0 { return [] }
+  if high is not none {
+    // Halving the gap keeps the suffixes short, and leaves room around each of them.
+    middle = free_between(low, high, taken)
+    before = fit(low, middle, count / 2, taken)
+    return before + [middle] + fit(middle, high, count - count / 2 - 1, taken)
+  }
+
+  var labels = List<Label>()
   for _ in 0..count {
-    last = free_between(last, none, is_taken)
-    labels.push(last)
+    labels.push(free_between(labels.last() else low, none, taken))
   }
 
   labels
 }
 
-fn free_between(low: Label, high: Label?, is_taken: fn(Label) -> Bool) -> Label {
+// A limit of none is above every label.
+pub fn is_below(label: Label, high: Label?) -> Bool {
+  if high is some(limit) { label < limit } else { true }
+}
+
+fn free_between(low: Label, high: Label?, taken: Set<Label>) -> Label {
+  require is_below(low, high)
+  claim low < result and is_below(result, high) and not taken.has(result)
+
   var label = between(low, high)
-  while is_taken(label) { label = between(label, high) }
+  while taken.has(label) { label = between(label, high) }
   label
 }
 
 // Returns a whole number if one fits, and otherwise adds a suffix to `low`'s.
 fn between(low: Label, high: Label?) -> Label {
-  require high is none or high is some(limit) and low < limit
+  require is_below(low, high)
+  claim low < result and is_below(result, high)
 
-  if high is some(limit) and limit.number == low.number {
-    return Label { number: low.number, suffix: suffix_between(low.suffix, limit.suffix) }
-  }
+  if high is some(limit) {
+    gap = limit.number - low.number
+    if gap == 0 {
+      return Label { ..low, suffix: suffix_between(low.suffix, limit.suffix) }
+    }
 
-  if high is some(limit) and limit.number - low.number > 2 {
-    return Label { number: low.number + (limit.number - low.number) / 2 }
+    if gap > 2 { return Label { number: low.number + gap / 2 } }
   }
 
   if low.number < Int.max_value() {
     next = Label { number: low.number + 1 }
-    if high is none or high is some(limit) and next < limit { return next }
+    if is_below(next, high) { return next }
   }
 
-  Label { number: low.number, suffix: suffix_between(low.suffix, none) }
+  Label { ..low, suffix: suffix_between(low.suffix, none) }
 }
 
 // Treats suffixes as fractions in base 24, and finds a short one near the middle.
-fn suffix_between(low: Suffix, high: Suffix?) -> Suffix {
-  var suffix = List<Letter>(), limit = high
-  loop {
-    below = low.get(suffix.size) else 0
-    above = if limit is some(ceiling) { ceiling[suffix.size] } else { letter_count }
-    if above - below > 1 {
-      suffix.push((below + above) / 2)
-      return suffix
-    }
+fn suffix_between(low: [Letter], high: [Letter]?) -> Suffix {
+  require high is none or high is some(ceiling) and low < ceiling and ceiling.last() != 0
+  claim low < result
+  claim if high is some(ceiling) { result < ceiling }
 
-    suffix.push(below)
-    if below < above { limit = none }
-  }
+  below = low.first() else 0
+  above = if high is some(ceiling) { ceiling[0] } else { letter_count }
+  if above - below > 1 { return [(below + above) / 2] }
+
+  low_rest = low[min(1, low.size)..]
+  high_rest: [Letter]? = if high is some(ceiling) and above == below { ceiling[1..] } else { none }
+  [below] + suffix_between(low_rest, high_rest)
 }

@@ -1,10 +1,8 @@
 fn label(text: Str) -> Label { Label.read(text) else panic("{text} is a label") }
 
 fn fitted(low: Str, high: Str, count: Size, taken: Str = "") -> Text {
-  labels = fit(Label.read(low) else floor, Label.read(high), count, each_label => {
-    taken.words().has("{each_label}")
-  })
-
+  labels =
+    fit(Label.read(low) else floor, Label.read(high), count, Set.of(taken.words().map(label)))
   labels.map(each_label => "{each_label}").join(" ")
 }
 
@@ -43,8 +41,8 @@ test "a crowded gap still gets short suffixes" {
 test "fitted labels are free and in order" (a: Label, b: Label, count: u8, is_last: Bool) {
   low = if a < b { a } else { b }
   high: Label? = if is_last or a == b { none } else if a < b { b } else { a }
-  taken = fit(low, high, 9, _ => false)
-  labels = fit(low, high, count, each_label => taken.has(each_label))
+  taken = Set.of(fit(low, high, 9, Set()))
+  labels = fit(low, high, count, taken)
   expect labels.size == count and not labels.any(each_label => taken.has(each_label))
 
   var row = [low] + labels
