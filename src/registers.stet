@@ -31,6 +31,10 @@ pub fn Place.kind(self) -> Kind {
 
 pub fn Register.empty() -> Register { Register { entries: Map() } }
 
+pub fn Register.entry(self, code: Code) -> read Entry {
+  @entries.get(code) else panic("the code is in the register")
+}
+
 pub fn Register.is_active(self, code: Code) -> Bool {
   @entries.get(code) is some(entry) and entry.status == :active
 }
@@ -110,7 +114,7 @@ pub fn Register.to_csv(self) -> Text {
   var writer = csv.Writer.for_programs(',', line_ending: :lf)
   writer.write_row(columns)
   for code in @sorted_codes() {
-    entry = @entries.get(code) else panic("these are the register's own codes")
+    entry = @entry(code)
     writer.write_cell("{code}")
     writer.write_cell(entry.status.name)
     cells: [Str; 4] = match entry.place {

@@ -1,6 +1,6 @@
 // The sample neighborhood, which other tests change to suit them.
 import ./codes { Code }
-import ./maps { PathMap }
+import ./maps { Door, Name, PathMap, Position }
 import ./registers { Register }
 
 pub const map_text: Str = embed "../sample/map.json"
@@ -11,3 +11,13 @@ pub fn sample_map() -> PathMap { PathMap.read(map_text) }
 pub fn code(text: Str) -> Code { Code.read(text) else panic("{text} is a code") }
 
 pub fn sample_register() -> Register { Register.read(register_text) }
+
+pub fn close(edit map: PathMap, path: Str) {
+  edit found = map.paths.get(path) else panic("{path} is a path")
+  found.closed = true
+}
+
+// Adds a door, or moves it.
+pub fn put_door(edit map: PathMap, door: Str, path: Str, at: Position) {
+  map.doors[Name(door)] = Door { path: Name(path), at }
+}

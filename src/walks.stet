@@ -1,0 +1,113 @@
+// Follows painted codes on today's map, to find those that would mislead a walker.
+import ./codes { Code, Route }
+import ./maps { Metres, Name, PathMap, Position }
+import ./registers { Branch, Place, Register }
+
+// The first thing that goes wrong on the walk.
+pub type Fault = closed(path: Name) | not_at_junction(Branch) | not_passed(Place)
+
+// Somebody who follows this code from its entrance only walks on open paths, passes each of its
+// branch signs in turn, and arrives at its place.
+pub spec fn leads_there(map: PathMap, register: Register, code: Code) -> Bool {
+  decreases code.route.turns.size
+
+  entry = register.entries.get(code) else return false
+  if entry.place is :branch(branch) and not can_take(map, branch) { return false }
+  previous = code.route.last_branch()
+    else return entry.place is :branch(first)
+      and map.entrances.get(code.route.entrance) == first.junction
+
+  before = register.entries.get(previous) else return false
+  leads_there(map, register, previous)
+    and before.place is :branch(taken)
+    and passes(map, taken, entry.place)
+}
+
+spec fn can_take(map: PathMap, branch: Branch) -> Bool {
+  map.paths.get(branch.path) is some(path)
+    and not path.closed
+    and path.junctions.has(branch.junction)
+}
+
+spec fn passes(map: PathMap, branch: Branch, place: Place) -> Bool {
+  path = map.paths.get(branch.path) else return false
+  start = path.junctions.get(branch.junction) else return false
+  match place {
+    :branch(next) => path.junctions.get(next.junction) is some(at) and is_ahead(branch, start, at)
+    :door(name) => map.doors.get(name) is some(door)
+      and door.path == branch.path
+      and is_ahead(branch, start, door.at)
+  }
+}
+
+spec fn is_ahead(branch: Branch, start: Position, at: Position) -> Bool {
+  if branch.heading == :up { start <= at } else { at <= start }
+}
+
+// Returns how far along a branch a position is, or none if it lies the other way.
+pub fn distance_along(map: PathMap, branch: Branch, at: Position) -> Metres? {
+  start = try map.junction_position(branch.path, branch.junction)
+  ahead: Metres = if branch.heading == :up { at - start } else { start - at }
+  if ahead >= 0 { ahead } else { none }
+}
+
+// Returns how far a place is from a route's last turn, or none if the route doesn't pass it.
+pub fn distance_to(map: PathMap, register: Register, route: Route, place: Place) -> Metres? {
+  last = route.last_branch() else {
+    is_here = place is :branch(first) and map.entrances.get(route.entrance) == first.junction
+    return if is_here { 0 } else { none }
+  }
+
+  :branch(branch) = register.entry(last).place else panic("a branch's code stands for a branch")
+  at = match place {
+    :door(door) => try map.door_position(branch.path, door)
+    :branch(next) => try map.junction_position(branch.path, next.junction)
+  }
+
+  distance_along(map, branch, at)
+}
+
+pub fn misleading_signs(map: PathMap, register: Register) -> Map<Code, Fault> {
+  claim every code: Code {
+    result.has(code) == (register.is_active(code) and not leads_there(map, register, code))
+  }
+
+  var signs = Map<Code, Fault>(), known = Map<Code, Fault?>()
+  for code, entry in register.entries {
+    if entry.status == :active and follow(map, register, code, edit known) is some(fault) {
+      signs[code] = fault
+    }
+  }
+
+  signs
+}
+
+spec fn are_right(map: PathMap, register: Register, known: Map<Code, Fault?>) -> Bool {
+  every code, fault in known { (fault is none) == leads_there(map, register, code) }
+}
+
+// Many codes begin with the same walk, so `known` keeps the answer for each branch.
+fn follow(map: PathMap, register: Register, code: Code, edit known: Map<Code, Fault?>) -> Fault? {
+  proved require are_right(map, register, known)
+  claim are_right(map, register, known)
+  claim (result is none) == leads_there(map, register, code)
+
+  if known.get(code) is some(fault) { return fault }
+  earlier = if code.route.last_branch() is some(previous) {
+    follow(map, register, previous, edit known)
+  } else {
+    none
+  }
+
+  fault = earlier else last_step_fault(map, register, code)
+  if code.kind == :branch { known[code] = fault }
+  fault
+}
+
+fn last_step_fault(map: PathMap, register: Register, code: Code) -> Fault? {
+  place = register.entry(code).place
+  if distance_to(map, register, code.route, place) is none { return :not_passed(place) }
+  :branch(branch) = place else return none
+  if map.junction_position(branch.path, branch.junction) is none { return :not_at_junction(branch) }
+  if map.is_open(branch.path) { none } else { :closed(branch.path) }
+}
