@@ -1,0 +1,27 @@
+fn fitted(standing: [(Metres, Str)], distances: [Metres], retired: Str = "") -> Text {
+  var row = Row {}
+  for (distance, text) in standing {
+    row.standing.push((distance, label(text)))
+    row.taken.add(label(text))
+  }
+
+  row.taken.extend(retired.words().map(label))
+  row.fit(distances)
+    .map(fitting => match fitting {
+      :fitted(found) => "{found}"
+      :blocked(disorder) => "{disorder.earlier}>{disorder.later}"
+    })
+    .join(" ")
+}
+
+fn label(text: Str) -> Label { Label.read(text) else panic("{text} is a label") }
+
+expect fitted([], [0, 5, 5]) == "1 2 3"
+expect fitted([(20, "2"), (10, "1")], [5, 12, 14, 16, 30]) == "0N 1G 1N 1U 3"
+expect fitted([(10, "1"), (30, "3")], [20, 40], retired: "2 4") == "2N 5"
+
+// A door that faces painted ones goes after them.
+expect fitted([(10, "2"), (10, "1"), (20, "3")], [10]) == "2N"
+
+// Painted signs that are out of order only hold up those between them.
+expect fitted([(10, "3"), (20, "1"), (30, "2")], [5, 15, 25, 35]) == "0N 3>1 3>2 4"
