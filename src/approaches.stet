@@ -168,7 +168,7 @@ fn open_paths_by_junction(map: PathMap) -> Map<Name, List<Name>> {
 }
 
 fn centimetres_to(map: PathMap, branch: Branch, junction: Name) -> i128 {
-  distance = walks.distance_along(map, branch, position_of(map, branch.path, junction))
+  distance = walks.distance_to_position(map, branch, position_of(map, branch.path, junction))
     else panic("the branch passes the junction")
   distance.units
 }

@@ -39,6 +39,16 @@ pub fn Register.is_active(self, code: Code) -> Bool {
   @entries.get(code) is some(entry) and entry.status == :active
 }
 
+// Returns the active code of each door that has one.
+pub fn Register.door_codes(self) -> Map<Name, Code> {
+  var doors = Map<Name, Code>()
+  for code, entry in @entries {
+    if entry.status == :active and entry.place is :door(door) { doors[door] = code }
+  }
+
+  doors
+}
+
 pub fn Register.sorted_codes(self) -> List<Code> {
   @entries.keys().sorted_by(code => code.sort_key())
 }

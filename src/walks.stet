@@ -44,8 +44,17 @@ spec fn is_ahead(branch: Branch, start: Position, at: Position) -> Bool {
   if branch.heading == :up { start <= at } else { at <= start }
 }
 
-// Returns how far along a branch a position is, or none if it lies the other way.
-pub fn distance_along(map: PathMap, branch: Branch, at: Position) -> Metres? {
+// Returns how far along a branch a place is, or none if the branch doesn't pass it.
+pub fn distance_along(map: PathMap, branch: Branch, place: Place) -> Metres? {
+  at = match place {
+    :door(door) => try map.door_position(branch.path, door)
+    :branch(next) => try map.junction_position(branch.path, next.junction)
+  }
+
+  distance_to_position(map, branch, at)
+}
+
+pub fn distance_to_position(map: PathMap, branch: Branch, at: Position) -> Metres? {
   start = try map.junction_position(branch.path, branch.junction)
   ahead: Metres = if branch.heading == :up { at - start } else { start - at }
   if ahead >= 0 { ahead } else { none }
@@ -59,12 +68,7 @@ pub fn distance_to(map: PathMap, register: Register, route: Route, place: Place)
   }
 
   :branch(branch) = register.entry(last).place else panic("a branch's code stands for a branch")
-  at = match place {
-    :door(door) => try map.door_position(branch.path, door)
-    :branch(next) => try map.junction_position(branch.path, next.junction)
-  }
-
-  distance_along(map, branch, at)
+  distance_along(map, branch, place)
 }
 
 pub fn misleading_signs(map: PathMap, register: Register) -> Map<Code, Fault> {

@@ -1,0 +1,134 @@
+// Finds a code for each door that has none, and for each new branch on the way to one.
+import ./approaches { Approaches, Way }
+import ./codes { Code, Kind, Route }
+import ./maps { Metres, Name, PathMap }
+import ./registers { Branch, Place, Register }
+import ./rows { Row }
+import ./walks { Fault }
+
+// Why a door has to wait for its code.
+pub type Obstacle = no_open_route | out_of_order(earlier: Code, later: Code)
+
+pub data Numbering { issued: List<(Code, Place)> = [], waiting: Map<Name, Obstacle> = Map() }
+
+type WantedSign { distance: Metres, place: Place }
+type Numbered = numbered(Route) | held_up(Obstacle)
+
+pub fn number(map: PathMap, register: Register, misleading: Map<Code, Fault>) -> Numbering {
+  chosen = approaches.choose(map, register, misleading)
+  coded_doors = register.door_codes()
+  var numbering = Numbering {}
+  var wanted = Map<(Way, Kind), List<WantedSign>>()
+  var planned = Set<Branch>()
+  for name, door in map.doors {
+    if coded_doors.has(name) { continue }
+    branch = chosen.branch_toward(map, door.path, door.at) else {
+      numbering.waiting[name] = :no_open_route
+      continue
+    }
+
+    // Works back from the door until it meets a route that has a code, or is due to get one.
+    var way = chosen.way_along(branch), place = Place.door(name)
+    loop {
+      sign = WantedSign { distance: distance_on(map, register, way, place), place }
+      wanted.get_or_insert((way, place.kind()), []).push(sign)
+      :unsigned(new_branch) = take way else break
+      if not planned.add(new_branch) { break }
+      way = (chosen.of_path(new_branch.path) else panic("a branch's path has an approach")).from
+      place = :branch(new_branch)
+    }
+  }
+
+  numbering.label_signs(wanted, rows_of(map, register))
+  numbering
+}
+
+// Works outward from the routes that have codes, since a code begins with its branch's.
+fn Numbering.label_signs(
+  edit self,
+  wanted: Map<(Way, Kind), List<WantedSign>>,
+  rows: Map<(Route, Kind), Row>,
+) {
+  var pending = List<(Way, Kind, Numbered)>()
+  for (way, kind), _ in wanted {
+    if way is :signed(route) { pending.push((way, kind, :numbered(route))) }
+  }
+
+  while pending.pop() is some((way, kind, numbered)) {
+    signs = (wanted.get((way, kind)) else continue).sorted_by(sign => sign.walking_order())
+    for at, outcome in fit_row(numbered, kind, signs, rows) {
+      place = signs[at].place
+      if outcome is :issued(code) { @issued.push((code, place)) }
+      match place {
+        :door(door) => if outcome is :held_up(obstacle) { @waiting[door] = obstacle }
+        :branch(branch) => for next_kind in Kind.all {
+          pending.push((:unsigned(branch), next_kind, outcome.onward()))
+        }
+      }
+    }
+  }
+}
+
+type Outcome = issued(Code) | held_up(Obstacle)
+
+fn Outcome.onward(self) -> Numbered {
+  match self {
+    :issued(code) => :numbered(code.onward())
+    :held_up(obstacle) => :held_up(obstacle)
+  }
+}
+
+fn fit_row(
+  numbered: Numbered,
+  kind: Kind,
+  signs: [WantedSign],
+  rows: Map<(Route, Kind), Row>,
+) -> List<Outcome> {
+  route = match numbered {
+    :numbered(found) => found
+    :held_up(obstacle) => return List.filled(signs.size, Outcome.held_up(obstacle))
+  }
+
+  row = rows.get((route, kind)) else Row {}
+  row.fit(signs.map(sign => sign.distance)).map(fitting => match fitting {
+    :fitted(label) => Outcome.issued(Code { route, kind, label })
+    :blocked(disorder) => Outcome.held_up(
+      :out_of_order(earlier: Code { route, kind, label: disorder.earlier }, later: Code {
+        route,
+        kind,
+        label: disorder.later,
+      })
+    )
+  })
+}
+
+// Signs that are level go by name, so that the order of the map's lines doesn't matter.
+fn WantedSign.walking_order(self) -> (Metres, Str, Str) {
+  match @place {
+    :door(door) => (@distance, door, "")
+    :branch(branch) => (@distance, branch.path, branch.heading.name)
+  }
+}
+
+fn distance_on(map: PathMap, register: Register, way: Way, place: Place) -> Metres {
+  distance = match way {
+    :signed(route) => walks.distance_to(map, register, route, place)
+    :unsigned(branch) => walks.distance_along(map, branch, place)
+  }
+
+  distance else panic("the way was chosen to pass this place")
+}
+
+fn rows_of(map: PathMap, register: Register) -> Map<(Route, Kind), Row> {
+  var rows = Map<(Route, Kind), Row>()
+  for code, entry in register.entries {
+    edit row = rows.get_or_insert((code.route, code.kind), Row {})
+    row.taken.add(code.label)
+    if entry.status == :active
+        and walks.distance_to(map, register, code.route, entry.place) is some(distance) {
+      row.standing.push((distance, code.label))
+    }
+  }
+
+  rows
+}
