@@ -31,7 +31,7 @@ pub fn number(map: PathMap, register: Register, misleading: Map<Code, Fault>) ->
     var way = chosen.way_along(branch), place = Place.door(name)
     loop {
       sign = WantedSign { distance: distance_on(map, register, way, place), place }
-      wanted.get_or_insert((way, place.kind()), []).push(sign)
+      wanted.get_or_insert((copy way, place.kind()), []).push(sign)
       :unsigned(new_branch) = take way else break
       if not planned.add(new_branch) { break }
       way = (chosen.of_path(new_branch.path) else panic("a branch's path has an approach")).from

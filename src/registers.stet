@@ -17,6 +17,14 @@ pub type Status = active | retired
 pub data Entry { place: Place, status: Status }
 
 pub type Register { pub readonly entries: Map<Code, Entry> }
+  // No code is dropped, given to another place or brought out of retirement.
+  claim every method {
+    every code, was in (old self).entries {
+      @entries.get(code) is some(now)
+        and now.place == was.place
+        and (was.status == :active or now.status == :retired)
+    }
+  }
 
 pub data BadRegister { message: Text }
 
@@ -51,6 +59,17 @@ pub fn Register.door_codes(self) -> Map<Name, Code> {
 
 pub fn Register.sorted_codes(self) -> List<Code> {
   @entries.keys().sorted_by(code => code.sort_key())
+}
+
+pub fn Register.issue(edit self, code: Code, place: Place) {
+  require not @entries.has(code)
+
+  @entries[code] = Entry { place, status: :active }
+}
+
+pub fn Register.retire(edit self, code: Code) {
+  edit entry = @entries.get(code) else panic("the code is in the register")
+  entry.status = :retired
 }
 
 pub fn Register.read(text: Str) -> Register {

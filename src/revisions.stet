@@ -1,0 +1,68 @@
+// Works out the next register from the map, the previous register and the mapper's approvals.
+import ./codes { Code }
+import ./maps { Name, PathMap }
+import ./numbering { Obstacle }
+import ./registers { Register }
+import ./walks { Fault }
+
+pub data Revision { register: Register, misleading: Map<Code, Fault>, waiting: Map<Name, Obstacle> }
+
+// An approval that can't be carried out.
+pub type Refusal =
+  | unknown_code(Code)
+  | branch_in_use(branch: Code, user: Code)
+  | door_left_without(code: Code, door: Name, obstacle: Obstacle)
+
+// Every earlier code still stands for the same place. It's retired if it was already, or if the
+// mapper approved, and in no other case.
+pub spec fn honors(now: Register, previous: Register, approved: [Code]) -> Bool {
+  every code, was in previous.entries {
+    now.entries.get(code) is some(entry)
+      and entry.place == was.place
+      and (entry.status == :retired) == (was.status == :retired or approved.has(code))
+  }
+}
+
+pub fn revise(map: PathMap, previous: Register, approved: [Code]) -> Revision {
+  claim if succeeds { honors(result.register, previous, approved) }
+  claim if succeeds {
+    every code: Code {
+      result.misleading.has(code)
+        == (result.register.is_active(code) and not walks.leads_there(map, result.register, code))
+    }
+  }
+
+  var register = with_retirements(previous, approved)
+  numbered = numbering.number(map, register, walks.misleading_signs(map, register))
+  for door, code in previous.door_codes() {
+    if numbered.waiting.get(door) is some(obstacle) {
+      fail Refusal.door_left_without(code, door, obstacle)
+    }
+  }
+
+  for (code, place) in numbered.issued { register.issue(code, place) }
+  Revision {
+    misleading: walks.misleading_signs(map, register),
+    register,
+    waiting: numbered.waiting,
+  }
+}
+
+fn with_retirements(previous: Register, approved: [Code]) -> Register {
+  claim if succeeds { honors(result, previous, approved) }
+
+  var register = copy previous
+  for code in approved {
+    if not register.entries.has(code) { fail Refusal.unknown_code(code) }
+    register.retire(code)
+  }
+
+  for code, entry in register.entries {
+    branch = code.route.last_branch() else continue
+    if entry.status == :active and not register.is_active(branch) {
+      fail Refusal.branch_in_use(branch, user: code)
+    }
+  }
+
+  register
+}
