@@ -1,4 +1,5 @@
 // Works out the next register from the map, the previous register and the mapper's approvals.
+import ./audit
 import ./codes { Code }
 import ./maps { Name, PathMap }
 import ./numbering { Obstacle }
@@ -32,6 +33,8 @@ pub fn revise(map: PathMap, previous: Register, approved: [Code]) -> Revision {
     }
   }
 
+  claim if succeeds { audit.new_codes_lead_there(map, previous, result.register) }
+
   var register = with_retirements(previous, approved)
   numbered = numbering.number(map, register, walks.misleading_signs(map, register))
   for door, code in previous.door_codes() {
@@ -41,11 +44,13 @@ pub fn revise(map: PathMap, previous: Register, approved: [Code]) -> Revision {
   }
 
   for (code, place) in numbered.issued { register.issue(code, place) }
-  Revision {
-    misleading: walks.misleading_signs(map, register),
-    register,
-    waiting: numbered.waiting,
+  if not audit.new_codes_work(map, previous, register) { panic("a new code is misleading") }
+  if not audit.new_codes_are_in_order(map, previous, register) {
+    panic("a new code is out of order")
   }
+
+  misleading = walks.misleading_signs(map, register)
+  Revision { register, misleading, waiting: numbered.waiting }
 }
 
 fn with_retirements(previous: Register, approved: [Code]) -> Register {
