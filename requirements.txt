@@ -1,0 +1,1 @@
+# files: legacy/door_register.py

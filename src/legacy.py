@@ -1,0 +1,19 @@
+"""The Python side of legacy.stet."""
+import door_register
+from stet import NoDirections, Reading
+
+
+def read_codes(map_text, register_text):
+    problems = door_register.Reader(map_text, register_text).problems
+    return [Reading(code, problem is not None) for code, problem in problems.items()]
+
+
+def directions(map_text, register_text, code):
+    try:
+        return door_register.Reader(map_text, register_text).directions(code)
+    except door_register.NoDirections as reason:
+        raise NoDirections(str(reason))
+
+
+def write_register(map_text):
+    return door_register.write_register(map_text)
