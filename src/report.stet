@@ -1,0 +1,68 @@
+// Tells the mapper what a revision means on the ground.
+import ./numbering { Obstacle }
+import ./registers { Place, Register }
+import ./revisions { Refusal, Revision }
+import ./walks { Fault }
+
+pub fn of(previous: Register, revision: Revision) -> Text {
+  var issued = List<Text>(), retired = List<Text>(), misleading = List<Text>()
+  for code in revision.register.sorted_codes() {
+    entry = revision.register.entry(code)
+    sign = "{code}  {describe_place(entry.place)}"
+    if not previous.entries.has(code) { issued.push(sign) }
+    if entry.status == :retired and previous.is_active(code) { retired.push(sign) }
+    if revision.misleading.get(code) is some(fault) {
+      misleading.push("{sign}: {describe_fault(fault)}")
+    }
+  }
+
+  waiting =
+    revision.waiting.map((door, obstacle) => "{door}: {describe_obstacle(obstacle)}").sorted()
+  sections = [
+    section("Signs to paint", issued),
+    section("Signs to paint out", retired),
+    section("Misleading signs", misleading),
+    section("Doors waiting for a code", waiting),
+  ]
+
+  sections.join("")
+}
+
+fn section(title: Str, lines: [Text]) -> Text {
+  var text = "{title}: {lines.size}\n"
+  for line in lines { text.add("  {line}\n") }
+  text
+}
+
+pub fn describe_refusal(refusal: Refusal) -> Text {
+  match refusal {
+    :unknown_code(code) => "can't retire {code}: it isn't in the register"
+    :branch_in_use(branch, user) => "can't retire {branch}: {user} still uses it"
+    :door_left_without(code, door, obstacle) =>
+      "can't retire {code}: {door} would have no code, since {describe_obstacle(obstacle)}"
+  }
+}
+
+fn describe_place(place: Place) -> Text {
+  match place {
+    :door(door) => "door {door}"
+    :branch(branch) => "{branch.heading.name} {branch.path} from {branch.junction}"
+  }
+}
+
+fn describe_fault(fault: Fault) -> Text {
+  match fault {
+    :closed(path) => "{path} is closed"
+    :not_at_junction(branch) => "{branch.path} no longer meets {branch.junction}"
+    :not_passed(:door(door)) => "the route no longer passes door {door}"
+    :not_passed(:branch(branch)) => "the route no longer passes {branch.junction}"
+  }
+}
+
+fn describe_obstacle(obstacle: Obstacle) -> Text {
+  match obstacle {
+    :no_open_route => "no open route leads there"
+    :out_of_order(earlier, later) =>
+      "its sign would fall between {earlier} and {later}, which are out of order"
+  }
+}
