@@ -1,0 +1,99 @@
+// These tests run the real main, and the real Python module, on a simulated machine.
+import server/scenarios {
+  CommandResult, check_all_or_nothing, check_concurrent, read_file, run_command, write_file,
+}
+import ./legacy { Legacy }
+import ./samples { map_text, register_text }
+
+// `grown` has a new door between the first two on Market Lane.
+fn with_tool(scene: fn()) {
+  grown = map_text.replace(`"Amina"`, `"Hamisi": {"path": "Market Lane", "at": 15}, "Amina"`)
+  files: [(Str, [u8]); 3] = [("map", map_text), ("grown", grown), ("old", register_text)]
+  scenarios.run(main, autostart: false, files: files, scene)
+}
+
+fn failure(exit_code: Int, message: Str) -> CommandResult {
+  CommandResult { exit_code, stderr: "doorcodes: {message}\n" }
+}
+
+test "start writes a first register" with scenarios {
+  with_tool(() => {
+    expect run_command("start map -o new").stdout.starts_with("Signs to paint: 10\n")
+    expect read_file("new") == register_text
+  })
+}
+
+test "update adds a code, and can be repeated" with scenarios {
+  with_tool(() => {
+    stdout = """
+      Signs to paint: 1
+        KB-1/1N  door Hamisi
+      Signs to paint out: 0
+      Misleading signs: 0
+      Doors waiting for a code: 0
+
+      """
+    for _ in 0..2 {
+      expect run_command("update grown old -o new") == CommandResult { stdout }
+    }
+
+    expect read_file("new") == register_text.replace("KB-1/2,", "KB-1/1N,active,Hamisi,,,\nKB-1/2,")
+  })
+}
+
+test "approved codes are replaced" with scenarios {
+  with_tool(() => {
+    expect run_command("update map old -o new --approve KB-1/1 --approve KB-1/2").exit_code == 0
+    rows = "KB-1/1,retired,Amina,,,\nKB-1/2,retired,Baraka,,,\nKB-1/3,active,Amina,,,\nKB-1/4,active,Baraka"
+    expect read_file("new") is some(text) and text.contains(rows)
+  })
+}
+
+test "a run that's refused says why, and saves nothing" with scenarios {
+  with_tool(() => {
+    write_file("empty", "")
+    write_file("blocked", map_text.replace(`{"clinic": 0}`, `{"clinic": 0}, "closed": true`))
+    write_file("typo", map_text.replace(`"path": "Pump Alley"`, `"path": "Pump"`))
+    expect run_command("update map lost -o new") == failure(2, `"lost": no such file or folder`)
+    expect run_command("update map empty -o new")
+      == failure(1, "the register: the columns must be code,status,door,path,junction,heading")
+    expect run_command("update typo old -o new")
+      == failure(1, "the map: door Chebet is on Pump, which isn't a path")
+    expect run_command("update map old -o new --approve KB-9")
+      == failure(1, "can't retire KB-9: it isn't in the register")
+    expect run_command("update map old -o new --approve KB-1-1")
+      == failure(1, "can't retire KB-1-1: KB-1-1/1 still uses it")
+    expect run_command("update blocked old -o new --approve KB-1-2/1") == failure(
+      1,
+      "can't retire KB-1-2/1: Faraji would have no code, since no open route leads there",
+    )
+    expect run_command(each("update map -o new", "update map old -o new --approve all")).exit_code
+      == 2
+    expect read_file("new") is none
+  })
+}
+
+test "nothing is saved if the old reader objects" with scenarios {
+  with_tool(() => {
+    Legacy.read_codes.answer_next([])
+    expect run_command("update grown old -o new")
+      == failure(3, "the old reader objects, so nothing was saved: it reads KB-1 differently")
+    expect read_file("new") is none
+  })
+}
+
+test "another file is never replaced" with scenarios {
+  with_tool(() => {
+    expect run_command(each("update grown old -o old", "start grown -o old"))
+      == failure(2, `"old": it already exists`)
+    expect read_file("old") == register_text
+  })
+}
+
+test "whatever fails, the register is saved whole or not at all" with scenarios {
+  with_tool(() => check_all_or_nothing("update grown old -o new"))
+}
+
+test "of two runs that save to one name, only one succeeds" with scenarios {
+  with_tool(() => check_concurrent("update grown old -o new", "update map old -o new"))
+}
