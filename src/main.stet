@@ -1,8 +1,9 @@
 import cli
+import glue
 import io
 import system
 import ./codes { Code }
-import ./legacy { CheckedRegister }
+import ./legacy { CheckedRegister, Legacy, NoDirections }
 import ./maps { PathMap }
 import ./registers { Register }
 import ./report
@@ -10,8 +11,9 @@ import ./revisions
 
 // Gives new doors codes that describe the walk there, and keeps the codes that are painted.
 type Command =
-  | start(map: cli.File, Start)                        // write a neighborhood's first register
+  | start(map: cli.File, Start)  // write a neighborhood's first register
   | update(map: cli.File, previous: cli.File, Update)  // write the register that follows PREVIOUS
+  | directions(map: cli.File, register: cli.File, code: Code)  // read a code as directions
 
 data Start {
   out: cli.File,  // where to save the register
@@ -55,7 +57,29 @@ fn run(command: Command) {
       options.approve,
       options.out.path(),
     )
+    :directions(map, register, code) => print_directions(map.path(), register.path(), code)
   }
+}
+
+fn print_directions(map_file: Path, register_file: Path, code: Code) {
+  map_text = read(map_file)
+  register_text = read(register_file)
+
+  // The old reader takes a valid map for granted, and says less about a bad register.
+  _ = parse_map(map_text)
+  _ = parse_register(register_text)
+
+  steps = Legacy.directions(map_text, register_text, "{code}") catch e {
+    fail match e {
+      NoDirections(why) => Failure { cause: :bad_input, message: why.reason }
+      glue.LibraryError(error) => Failure {
+        cause: :old_reader,
+        message: "the old reader failed: {error.message}",
+      }
+    }
+  }
+
+  for step in steps { Console.print(step) }
 }
 
 fn write_register(map_file: Path, previous: Register, approved: [Code], out: Path) {

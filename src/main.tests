@@ -97,3 +97,19 @@ test "whatever fails, the register is saved whole or not at all" with scenarios 
 test "of two runs that save to one name, only one succeeds" with scenarios {
   with_tool(() => check_concurrent("update grown old -o new", "update map old -o new"))
 }
+
+test "the old reader gives directions for a new code" with scenarios {
+  with_tool(() => {
+    expect run_command("update grown old -o new").exit_code == 0
+    stdout = """
+      Start at entrance KB, at bus stop.
+      There, take branch 1, Market Lane.
+      Walk 15 m, then find door 1N, Hamisi.
+
+      """
+    expect run_command("directions grown new KB-1/1N") == CommandResult { stdout }
+    expect run_command("directions map new KB-1/1N")
+      == failure(1, "KB-1/1N is misleading: the route doesn't pass Hamisi")
+    expect run_command("directions old new KB-1/1N").stderr.starts_with("doorcodes: the map: ")
+  })
+}
