@@ -1,0 +1,182 @@
+// Lives through the changes of small random neighborhoods, and checks the rules after each one. The
+// checks come from the spec's words, and use none of the code that chooses or follows routes.
+import json
+import random { Rng }
+import ./codes { Code }
+import ./legacy { Legacy }
+import ./maps { Door, Footpath, Metres, Name, PathMap, Position }
+import ./registers { Place, Register }
+import ./revisions { Revision }
+
+// There are few junctions and positions, so that loops and ties are common.
+fn any_junction(edit rng: Rng) -> Name { "j{rng.below(7)}" }
+fn any_position(edit rng: Rng) -> Position { Metres.units(50 * rng.below(12)) }
+fn any_path(edit rng: Rng, map: PathMap) -> Name { "p{rng.below(map.paths.size)}" }
+
+fn add_path(edit rng: Rng, edit map: PathMap) {
+  var path = Footpath { junctions: Map() }
+  for _ in 0..=rng.below(4) {
+    path.junctions[any_junction(edit rng)] = any_position(edit rng)
+  }
+
+  map.paths["p{map.paths.size}"] = path
+}
+
+// Adds a door, or moves one.
+fn put_door(edit rng: Rng, edit map: PathMap) {
+  map.doors["d{rng.below(60)}"] = Door { path: any_path(edit rng, map), at: any_position(edit rng) }
+}
+
+fn put_entrance(edit rng: Rng, edit map: PathMap) {
+  path = map.paths.get(any_path(edit rng, map)) else panic("it's on the map")
+  map.entrances["E{rng.below(2)}"] = path.junctions.keys()[0]
+}
+
+fn any_map(edit rng: Rng) -> PathMap {
+  var map = PathMap { entrances: Map(), paths: Map(), doors: Map() }
+  for _ in 0..6 { add_path(edit rng, edit map) }
+  for _ in 0..2 { put_entrance(edit rng, edit map) }
+  for _ in 0..8 { put_door(edit rng, edit map) }
+  map
+}
+
+fn change(edit rng: Rng, edit map: PathMap) {
+  name = any_path(edit rng, map)
+  match rng.below(12) {
+    0..=2 => if edit map.paths.get(name) is some(path) { path.closed = not path.closed }
+    3 => if edit map.paths.get(name) is some(path) {
+      path.junctions[any_junction(edit rng)] = any_position(edit rng)
+    }
+    4 => add_path(edit rng, edit map)
+    5 => put_entrance(edit rng, edit map)
+    6 => _ = map.doors.swap_remove("d{rng.below(60)}")
+    else => put_door(edit rng, edit map)
+  }
+}
+
+fn position(map: PathMap, path: Name, place: Place) -> Position? {
+  match place {
+    :branch(next) => (try map.paths.get(path)).junctions.get(next.junction)
+    :door(name) => if map.doors.get(name) is some(door) and door.path == path {
+      door.at
+    } else {
+      none
+    }
+  }
+}
+
+// How far a sign stands from the turn before it.
+fn last_stretch(map: PathMap, register: Register, code: Code) -> Metres? {
+  place = register.entry(code).place
+  last = code.route.last_branch() else {
+    return if place is :branch(first) and map.entrances.get(code.route.entrance) == first.junction {
+      0
+    } else {
+      none
+    }
+  }
+
+  :branch(branch) = register.entry(last).place else return none
+  from = try position(map, branch.path, :branch(branch))
+  to = try position(map, branch.path, place)
+  if from == to or (from < to) == (branch.heading == :up) { (to - from).abs() } else { none }
+}
+
+fn can_walk(map: PathMap, register: Register, code: Code) -> Bool {
+  if register.entry(code).place is :branch(branch) {
+    path = map.paths.get(branch.path) else return false
+    if path.closed or not path.junctions.has(branch.junction) { return false }
+  }
+
+  if code.route.last_branch() is some(last) and not can_walk(map, register, last) { return false }
+  last_stretch(map, register, code) is not none
+}
+
+fn paths_in_reach(map: PathMap) -> Set<Name> {
+  var junctions = Set.of(map.entrances.values()), paths = Set<Name>()
+  for _ in 0..map.paths.size {
+    for name, path in map.paths {
+      if not path.closed and path.junctions.keys().any(junction => junctions.has(junction)) {
+        paths.add(name)
+        junctions.extend(path.junctions.keys())
+      }
+    }
+  }
+
+  paths
+}
+
+fn is_before(map: PathMap, register: Register, a: Code, b: Code) -> Bool {
+  a.route == b.route
+    and a.kind == b.kind
+    and register.is_active(a)
+    and register.is_active(b)
+    and last_stretch(map, register, a) is some(near)
+    and last_stretch(map, register, b) is some(far)
+    and near < far
+}
+
+fn check_codes(map: PathMap, previous: Register, approved: [Code], revision: Revision) {
+  now = revision.register
+  for code, was in previous.entries {
+    expect now.entry(code).place == was.place
+    expect now.is_active(code) == (was.status == :active and not approved.has(code))
+  }
+
+  for code, _ in now.entries {
+    expect revision.misleading.has(code) == (now.is_active(code) and not can_walk(map, now, code))
+    if previous.entries.has(code) { continue }
+    expect can_walk(map, now, code)
+    for other, _ in now.entries {
+      if is_before(map, now, code, other) { expect code.label < other.label }
+      if is_before(map, now, other, code) { expect other.label < code.label }
+    }
+
+    // Nobody is asked to paint a branch that leads to no door.
+    expect code.kind == :door or now.entries.any((other, _) => other.route == code.onward())
+  }
+}
+
+fn check_doors(map: PathMap, previous: Register, revision: Revision) {
+  coded = revision.register.door_codes()
+  reached = paths_in_reach(map)
+  for name, door in map.doors {
+    expect coded.has(name) != revision.waiting.has(name)
+    if previous.door_codes().has(name) { expect coded.has(name) }
+    match revision.waiting.get(name) else continue {
+      :no_open_route => expect not reached.has(door.path)
+      :out_of_order(earlier, later) =>
+        expect is_before(map, revision.register, earlier, later) and later.label < earlier.label
+    }
+  }
+}
+
+test "the rules hold through years of changes" (seed: u64) {
+  var rng = random.new(seed)
+  var map = any_map(edit rng), register = Register.empty()
+  for _ in 0..8 {
+    chosen = register.entries.keys().filter(_ => rng.below(15) == 0)
+
+    // A refused approval is withdrawn. With none, there's nothing to refuse.
+    (approved, revision) = (copy chosen, revisions.revise(map, register, chosen)) catch _ {
+      (List<Code>(), revisions.revise(map, register, []))
+    }
+
+    check_codes(map, register, approved, revision)
+    check_doors(map, register, revision)
+
+    register = Register.read(legacy.check(json.encode(map), revision).csv)
+    expect register.entries == revision.register.entries
+    for _ in 0..5 { change(edit rng, edit map) }
+  }
+}
+
+test "a first register is the one that the old writer makes, and a second run changes nothing" (
+  seed: u64,
+) {
+  var rng = random.new(seed), map = any_map(edit rng)
+  for _ in 0..30 { change(edit rng, edit map) }
+  first = revisions.revise(map, Register.empty(), []).register
+  expect first.to_csv() == Legacy.write_register(json.encode(map))
+  expect revisions.revise(map, first, []).register.entries == first.entries
+}
