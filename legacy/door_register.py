@@ -27,8 +27,12 @@ class PathMap:
     def __init__(self, text):
         fields = json.loads(text.removeprefix("\ufeff"), parse_float=Decimal)
         self.entrances = fields["entrances"]
-        self.doors = fields["doors"]
-        self.junctions = {name: path["junctions"] for name, path in fields["paths"].items()}
+        # A position may be in quotes, as a survey form's export often has it.
+        self.doors = {name: {**door, "at": Decimal(door["at"])} for name, door in fields["doors"].items()}
+        self.junctions = {
+            name: {junction: Decimal(at) for junction, at in path["junctions"].items()}
+            for name, path in fields["paths"].items()
+        }
         self.closed = {name for name, path in fields["paths"].items() if path.get("closed")}
 
     def branch_toward(self, path, junction, position):
@@ -166,7 +170,7 @@ class Reader:
         while code in self.signs:
             route, label = _split_last(code)
             sign, metres = self.signs[code], self._distance(code)
-            walk = f"Walk {Decimal(metres).normalize():f} m, then" if metres else "There,"
+            walk = f"Walk {metres.normalize():f} m, then" if metres else "There,"
             if isinstance(sign, Branch):
                 steps.append(f"{walk} take branch {label}, {sign.path}.")
             else:

@@ -113,3 +113,17 @@ test "the old reader gives directions for a new code" with scenarios {
     expect run_command("directions old new KB-1/1N").stderr.starts_with("doorcodes: the map: ")
   })
 }
+
+test "the old reader takes every spelling of a map that this program does" with scenarios {
+  with_tool(() => {
+    (from, to) = each(
+      ("22.5", `"22.5"`),
+      (": 40", `: "40"`),
+      ("22.5", "2.25e1"),
+      (map_text, "\u{feff}{map_text}"),
+    )
+    write_file("respelled", map_text.replace(from, to))
+    expect run_command("start respelled -o new").exit_code == 0
+      and read_file("new") == register_text
+  })
+}

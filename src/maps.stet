@@ -23,7 +23,8 @@ pub PathMap is Json
 pub data BadMap { message: Text }
 
 pub fn is_name(text: Str) -> Bool {
-  not text.is_empty() and text.bytes.all(byte => byte >= ' ' and byte != 127)
+  not text.is_empty()
+    and text.char_list().all(char => char is not '\u{0}'..='\u{1f}' | '\u{7f}'..='\u{9f}')
 }
 
 pub fn PathMap.read(text: Str) -> PathMap {

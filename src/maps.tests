@@ -21,7 +21,7 @@ test "a mistake in a map is named" {
   expect problem(`"path": "Pump Alley"`, `"path": "Pump"`)
     == "door Chebet is on Pump, which isn't a path"
   expect problem("Baraka", "Amina").ends_with(`line 11": appears twice`)
-  expect problem("Baraka", "").contains("can't be empty")
+  expect problem("Baraka", each("", `a\nb`, `\u009b`)).contains("can't be empty or have control")
   expect problem("22.5", each("-1", "22.555", `"far"`)).contains("at, line 11")
   expect problem(`{"clinic": 0}`, `{"clinic": 0}, "clossed": true`).contains("clossed")
 }
