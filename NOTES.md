@@ -17,5 +17,23 @@
 3. New codes sort in walking order along their path.
 4. Every newly issued code describes a route along paths that are open.
 5. Every sign that a closed path makes misleading is listed, and no sign that still works.
-6. No door that had a code is left without one, and every door left waiting is listed.
+6. No door on the map loses its code without getting another, and every door left waiting is listed.
 7. A register is saved whole, only after the old reader has checked it, and never over another.
+
+## Other rules
+- A path's new codes all count from one junction. One that's entered in the middle has a branch each
+  way, and each branch has its own walking order.
+- A path keeps a painted approach while that works, even if a shorter one opens. Of several, the one
+  with the most doors wins, and then the nearest. Any other path is entered at the junction with the
+  shortest walk, and then the fewest turns.
+- A branch gets a sign only when there's a door to reach by it.
+- New signs that are level go in order of their names, after any painted one that's level with them.
+- A sign whose door or junction is no longer on its branch keeps its number, but has no place in the
+  walking order.
+- Doors, paths and junctions are known by their names, so a renamed one counts as gone and new.
+- A misleading sign works again, with the same code, when its path reopens.
+- An approval is refused, and nothing is saved, if the code is unknown, if it's a branch that active
+  codes still use, or if its door is on the map and can't get a new code. Approving a code that's
+  already retired does nothing.
+- Unknown fields in the map and extra columns in the register are refused. So is an empty file.
+- A run may be repeated with the same `--out` if it gives the same register.

@@ -36,7 +36,7 @@ table Cause  | exit_code: u8 {
 
 type Failure { cause: Cause, message: Text }
 
-// Only a register that the old reader has confirmed can be passed to `save`.
+// Only `save` writes files, and it only takes a register that the old reader has confirmed.
 claim never uses files except [files.read, save]
 
 fn main() -> u8 {
