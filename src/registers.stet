@@ -62,7 +62,9 @@ pub fn Register.sorted_codes(self) -> List<Code> {
 }
 
 pub fn Register.issue(edit self, code: Code, place: Place) {
-  require not @entries.has(code)
+  require not @entries.has(code), code.kind == place.kind()
+  require code.route.last_branch() is none
+    or code.route.last_branch() is some(branch) and @is_active(branch)
 
   @entries[code] = Entry { place, status: :active }
 }
