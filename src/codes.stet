@@ -20,6 +20,14 @@ pub data Code { route: Route, kind: Kind, label: Label }
 
 // Returns the code of the last branch that's taken, or none at the entrance.
 pub fn Route.last_branch(self) -> Code? {
+  // The claims about walks all rely on this function, so it has claims of its own.
+  claim (result is none) == @turns.is_empty()
+  claim if result is some(branch) {
+    branch.kind == :branch
+      and branch.route.entrance == @entrance
+      and branch.route.turns + [branch.label] == @turns
+  }
+
   label = try @turns.last()
   route = Route { entrance: @entrance, turns: @turns[..@turns.size - 1] }
   Code { route, kind: :branch, label }

@@ -17,6 +17,14 @@ pub type Status = active | retired
 pub data Entry { place: Place, status: Status }
 
 pub type Register { pub readonly entries: Map<Code, Entry> }
+  // A door's code stands for a door, and a branch's for a branch.
+  claim every code, entry in @entries { code.kind == entry.place.kind() }
+
+  // No active code leads past a sign that's retired or was never issued.
+  claim every code, entry in @entries {
+    entry.status == :retired or is_on_active_branch(@entries, code)
+  }
+
   // No code is dropped, given to another place or brought out of retirement.
   claim every method {
     every code, was in (old self).entries {
@@ -29,6 +37,12 @@ pub type Register { pub readonly entries: Map<Code, Entry> }
 pub data BadRegister { message: Text }
 
 const columns: List<Text> = ["code", "status", "door", "path", "junction", "heading"]
+
+// A code that starts at its entrance needs no branch.
+fn is_on_active_branch(entries: Map<Code, Entry>, code: Code) -> Bool {
+  branch = code.route.last_branch() else return true
+  entries.get(branch) is some(entry) and entry.status == :active
+}
 
 pub fn Place.kind(self) -> Kind {
   match self {
@@ -62,27 +76,45 @@ pub fn Register.sorted_codes(self) -> List<Code> {
 }
 
 pub fn Register.issue(edit self, code: Code, place: Place) {
-  require not @entries.has(code), code.kind == place.kind()
-  require code.route.last_branch() is none
-    or code.route.last_branch() is some(branch) and @is_active(branch)
+  require not @entries.has(code), code.kind == place.kind(), is_on_active_branch(@entries, code)
 
   @entries[code] = Entry { place, status: :active }
 }
 
-pub fn Register.retire(edit self, code: Code) {
-  edit entry = @entries.get(code) else panic("the code is in the register")
-  entry.status = :retired
+// A branch and the codes on it have to go together, so they're all retired in one call.
+pub fn Register.retire(edit self, codes: Set<Code>) {
+  proved require every code, entry in @entries {
+    if entry.status == :active and code.route.last_branch() is some(branch) and codes.has(branch) {
+      codes.has(code)
+    }
+  }
+
+  claim every code: Code { @entries.has(code) == (old @entries).has(code) }
+  claim every code: Code {
+    @is_active(code) == ((old self).is_active(code) and not codes.has(code))
+  }
+
+  for code in codes {
+    invariant every other: Code { @entries.has(other) == (old @entries).has(other) }
+    invariant every other, was in old @entries {
+      @entries.get(other) is some(now)
+        and now.place == was.place
+        and (now.status == :retired)
+          == (was.status == :retired or (codes.has(other) and not _rest.has(other)))
+    }
+
+    edit entry = @entries.get(code) else panic("the code is in the register")
+    entry.status = :retired
+  }
 }
 
 pub fn Register.read(text: Str) -> Register {
-  register = Register {
-    entries: read_entries(text) catch csv.ParseError(e) { fail BadRegister { message: "{e}" } },
-  }
+  entries = read_entries(text) catch csv.ParseError(e) { fail BadRegister { message: "{e}" } }
 
   var coded_doors = Set<Name>()
-  for code, entry in register.entries {
+  for code, entry in entries {
     if entry.status == :retired { continue }
-    if code.route.last_branch() is some(branch) and not register.is_active(branch) {
+    if not is_on_active_branch(entries, code) and code.route.last_branch() is some(branch) {
       fail BadRegister { message: "{code} is on {branch}, which isn't an active branch" }
     }
 
@@ -91,10 +123,14 @@ pub fn Register.read(text: Str) -> Register {
     }
   }
 
-  register
+  Register { entries }
 }
 
 fn read_entries(text: Str) -> Map<Code, Entry> {
+  claim if succeeds {
+    every code, entry in result { code.kind == entry.place.kind() }
+  }
+
   // Any other column would be lost when the register is written.
   var rows = csv.named_reader(text, ',')
   if rows.names.join(",") != columns.join(",") or rows.names.size != columns.size {
@@ -118,6 +154,8 @@ fn read_entries(text: Str) -> Map<Code, Entry> {
 }
 
 fn read_row(cells: [Text]) -> (Code, Entry) {
+  claim if succeeds { result.0.kind == result.1.place.kind() }
+
   [code_cell, status_cell, door, path, junction, heading_cell] =
     cells else panic("each row is as long as the header")
   code = Code.read(code_cell) else fail BadRegister { message: "{code_cell} isn't a code" }

@@ -38,6 +38,9 @@ test "a mistake in a register is named" {
   expect problem("{register_text}{mistake.row}") == mistake.message
 }
 
+expect problem(register_text.replace("KB-1-1,active", "KB-1-1,retired"))
+  == "KB-1-1/1 is on KB-1-1, which isn't an active branch"
+
 expect problem("{register_text}KB-1/3,active").contains("line 12")
 
 // An empty file may be one that was lost, and starting afresh from it would renumber every door.

@@ -56,18 +56,19 @@ pub fn revise(map: PathMap, previous: Register, approved: [Code]) -> Revision {
 fn with_retirements(previous: Register, approved: [Code]) -> Register {
   claim if succeeds { honors(result, previous, approved) }
 
-  var register = copy previous
   for code in approved {
-    if not register.entries.has(code) { fail Refusal.unknown_code(code) }
-    register.retire(code)
+    if not previous.entries.has(code) { fail Refusal.unknown_code(code) }
   }
 
-  for code, entry in register.entries {
+  retiring = Set.of(approved)
+  for code, entry in previous.entries {
     branch = code.route.last_branch() else continue
-    if entry.status == :active and not register.is_active(branch) {
+    if entry.status == :active and retiring.has(branch) and not retiring.has(code) {
       fail Refusal.branch_in_use(branch, user: code)
     }
   }
 
+  var register = copy previous
+  register.retire(retiring)
   register
 }

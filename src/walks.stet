@@ -7,11 +7,13 @@ import ./registers { Branch, Place, Register }
 pub type Fault = closed(path: Name) | not_at_junction(Branch) | not_passed(Place)
 
 // Somebody who follows this code from its entrance only walks on open paths, passes each of its
-// branch signs in turn, and arrives at its place.
+// branch signs in turn, and arrives at its place. A retired sign is painted out, so it leads
+// nowhere.
 pub spec fn leads_there(map: PathMap, register: Register, code: Code) -> Bool {
   decreases code.route.turns.size
 
   entry = register.entries.get(code) else return false
+  if entry.status == :retired { return false }
   if entry.place is :branch(branch) and not can_take(map, branch) { return false }
   previous = code.route.last_branch()
     else return entry.place is :branch(first)
@@ -92,7 +94,7 @@ spec fn are_right(map: PathMap, register: Register, known: Map<Code, Fault?>) ->
 
 // Many codes begin with the same walk, so `known` keeps the answer for each branch.
 fn follow(map: PathMap, register: Register, code: Code, edit known: Map<Code, Fault?>) -> Fault? {
-  proved require are_right(map, register, known)
+  proved require register.is_active(code), are_right(map, register, known)
   claim are_right(map, register, known)
   claim (result is none) == leads_there(map, register, code)
 
