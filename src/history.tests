@@ -7,6 +7,7 @@ import ./legacy { Legacy }
 import ./maps { Door, Footpath, Metres, Name, PathMap, Position }
 import ./registers { Place, Register }
 import ./revisions { Revision }
+import ./samples { door_codes }
 
 // There are few junctions and positions, so that loops and ties are common.
 fn any_junction(edit rng: Rng) -> Name { "j{rng.below(7)}" }
@@ -138,11 +139,11 @@ fn check_codes(map: PathMap, previous: Register, approved: [Code], revision: Rev
 }
 
 fn check_doors(map: PathMap, previous: Register, revision: Revision) {
-  coded = revision.register.door_codes()
+  coded = door_codes(revision.register)
   reached = paths_in_reach(map)
   for name, door in map.doors {
     expect coded.has(name) != revision.waiting.has(name)
-    if previous.door_codes().has(name) { expect coded.has(name) }
+    if door_codes(previous).has(name) { expect coded.has(name) }
     match revision.waiting.get(name) else continue {
       :no_open_route => expect not reached.has(door.path)
       :out_of_order(earlier, later) =>

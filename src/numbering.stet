@@ -16,12 +16,11 @@ type Numbered = numbered(Route) | held_up(Obstacle)
 
 pub fn number(map: PathMap, register: Register, misleading: Map<Code, Fault>) -> Numbering {
   chosen = approaches.choose(map, register, misleading)
-  coded_doors = register.door_codes()
   var numbering = Numbering {}
   var wanted = Map<(Way, Kind), List<WantedSign>>()
   var planned = Set<Branch>()
   for name, door in map.doors {
-    if coded_doors.has(name) { continue }
+    if register.coded_doors.has(name) { continue }
     branch = chosen.branch_toward(map, door.path, door.at) else {
       numbering.waiting[name] = :no_open_route
       continue

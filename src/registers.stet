@@ -16,7 +16,10 @@ pub type Place = door(Name) | branch(Branch)
 pub type Status = active | retired
 pub data Entry { place: Place, status: Status }
 
-pub type Register { pub readonly entries: Map<Code, Entry> }
+pub type Register { pub readonly entries: Map<Code, Entry>, pub readonly coded_doors: Set<Name> }
+  claim has_one_code_per_door(@entries)
+  claim lists_coded_doors(@coded_doors, @entries)
+
   // A door's code stands for a door, and a branch's for a branch.
   claim every code, entry in @entries { code.kind == entry.place.kind() }
 
@@ -38,6 +41,32 @@ pub data BadRegister { message: Text }
 
 const columns: List<Text> = ["code", "status", "door", "path", "junction", "heading"]
 
+// This entry is the door's, and it's in use.
+pub spec fn is_current_for(entry: Entry, door: Name) -> Bool {
+  entry.status == :active and entry.place == :door(door)
+}
+
+// No door has two active codes.
+spec fn has_one_code_per_door(entries: Map<Code, Entry>) -> Bool {
+  every code, entry in entries {
+    every other_code, other in entries {
+      if entry.status == :active and entry.place is :door(door) and is_current_for(other, door) {
+        code == other_code
+      }
+    }
+  }
+}
+
+// `doors` has each door that has an active code, and no others.
+spec fn lists_coded_doors(doors: Set<Name>, entries: Map<Code, Entry>) -> Bool {
+  (every _, entry in entries {
+    if entry.status == :active and entry.place is :door(door) { doors.has(door) }
+  })
+    and every door in doors {
+      any _, entry in entries { is_current_for(entry, door) }
+    }
+}
+
 // A code that starts at its entrance needs no branch.
 fn is_on_active_branch(entries: Map<Code, Entry>, code: Code) -> Bool {
   branch = code.route.last_branch() else return true
@@ -51,7 +80,7 @@ pub fn Place.kind(self) -> Kind {
   }
 }
 
-pub fn Register.empty() -> Register { Register { entries: Map() } }
+pub fn Register.empty() -> Register { Register { entries: Map(), coded_doors: Set() } }
 
 pub fn Register.entry(self, code: Code) -> read Entry {
   @entries.get(code) else panic("the code is in the register")
@@ -61,23 +90,15 @@ pub fn Register.is_active(self, code: Code) -> Bool {
   @entries.get(code) is some(entry) and entry.status == :active
 }
 
-// Returns the active code of each door that has one.
-pub fn Register.door_codes(self) -> Map<Name, Code> {
-  var doors = Map<Name, Code>()
-  for code, entry in @entries {
-    if entry.status == :active and entry.place is :door(door) { doors[door] = code }
-  }
-
-  doors
-}
-
 pub fn Register.sorted_codes(self) -> List<Code> {
   @entries.keys().sorted_by(code => code.sort_key())
 }
 
 pub fn Register.issue(edit self, code: Code, place: Place) {
   require not @entries.has(code), code.kind == place.kind(), is_on_active_branch(@entries, code)
+  require not (place is :door(door) and @coded_doors.has(door))
 
+  if place is :door(door) { @coded_doors.add(door) }
   @entries[code] = Entry { place, status: :active }
 }
 
@@ -95,6 +116,7 @@ pub fn Register.retire(edit self, codes: Set<Code>) {
   }
 
   for code in codes {
+    invariant lists_coded_doors(@coded_doors, @entries)
     invariant every other: Code { @entries.has(other) == (old @entries).has(other) }
     invariant every other, was in old @entries {
       @entries.get(other) is some(now)
@@ -104,15 +126,30 @@ pub fn Register.retire(edit self, codes: Set<Code>) {
     }
 
     edit entry = @entries.get(code) else panic("the code is in the register")
+    if entry.status == :active and entry.place is :door(door) { _ = @coded_doors.swap_remove(door) }
     entry.status = :retired
   }
 }
 
 pub fn Register.read(text: Str) -> Register {
   entries = read_entries(text) catch csv.ParseError(e) { fail BadRegister { message: "{e}" } }
+  Register.of(entries)
+}
+
+fn Register.of(take entries: Map<Code, Entry>) -> Register {
+  proved require every code, entry in entries { code.kind == entry.place.kind() }
+  claim if succeeds { identical(result.entries, entries) }
 
   var coded_doors = Set<Name>()
   for code, entry in entries {
+    invariant every done, found in entries {
+      if not _rest.has(done) and found.status == :active and found.place is :door(door) {
+        coded_doors.has(door) and every other_code, other in entries {
+          _rest.has(other_code) or not is_current_for(other, door) or done == other_code
+        }
+      }
+    }
+
     if entry.status == :retired { continue }
     if not is_on_active_branch(entries, code) and code.route.last_branch() is some(branch) {
       fail BadRegister { message: "{code} is on {branch}, which isn't an active branch" }
@@ -123,7 +160,7 @@ pub fn Register.read(text: Str) -> Register {
     }
   }
 
-  Register { entries }
+  Register { entries, coded_doors }
 }
 
 fn read_entries(text: Str) -> Map<Code, Entry> {

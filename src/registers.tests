@@ -19,7 +19,18 @@ test "any name reads back" (door: Name, branch: Branch, status: Status) {
     (code("A-1/1"), Entry { place: :door(door), status }),
   ])
 
-  expect Register.read(Register { entries }.to_csv()).entries == entries
+  expect Register.read(Register.of(entries).to_csv()).entries == entries
+}
+
+test "a door has a code from when it's issued until it's retired" {
+  var register = sample_register()
+  register.retire(Set.of([code("KB-1/1")]))
+  expect not register.coded_doors.has("Amina") and register.coded_doors.has("Baraka")
+
+  // Retiring the old code again mustn't make the door look as if it had none.
+  register.issue(code("KB-1/3"), :door("Amina"))
+  register.retire(Set.of([code("KB-1/1")]))
+  expect register.coded_doors == sample_register().coded_doors
 }
 
 table Mistake | row: Str                    | message: Str {

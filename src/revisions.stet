@@ -37,8 +37,10 @@ pub fn revise(map: PathMap, previous: Register, approved: [Code]) -> Revision {
 
   var register = with_retirements(previous, approved)
   numbered = numbering.number(map, register, walks.misleading_signs(map, register))
-  for door, code in previous.door_codes() {
-    if numbered.waiting.get(door) is some(obstacle) {
+  for code, entry in previous.entries {
+    if entry.status == :active
+        and entry.place is :door(door)
+        and numbered.waiting.get(door) is some(obstacle) {
       fail Refusal.door_left_without(code, door, obstacle)
     }
   }

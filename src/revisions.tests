@@ -1,11 +1,11 @@
-import ./samples { close, code, put_door, register_text, sample_map, sample_register }
+import ./samples { close, code, door_codes, put_door, register_text, sample_map, sample_register }
 
 fn revised(map: PathMap, approved: Str, previous: Register = sample_register()) -> Register {
   revise(map, previous, approved.words().map(code)).register
 }
 
 fn code_of(register: Register, door: Str) -> Text {
-  "{register.door_codes().get(door) else return "none"}"
+  "{door_codes(register).get(door) else return "none"}"
 }
 
 expect revised(sample_map(), "").to_csv() == register_text

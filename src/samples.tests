@@ -21,3 +21,13 @@ pub fn close(edit map: PathMap, path: Str) {
 pub fn put_door(edit map: PathMap, door: Str, path: Str, at: Position) {
   map.doors[Name(door)] = Door { path: Name(path), at }
 }
+
+// Returns the active code of each door that has one.
+pub fn door_codes(register: Register) -> Map<Name, Code> {
+  var doors = Map<Name, Code>()
+  for door_code, entry in register.entries {
+    if entry.status == :active and entry.place is :door(door) { doors[door] = door_code }
+  }
+
+  doors
+}
