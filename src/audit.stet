@@ -24,9 +24,33 @@ pub fn new_codes_work(map: PathMap, previous: Register, now: Register) -> Bool {
 }
 
 // Painted codes may be out of order with each other, but never with a new one.
+pub spec fn new_codes_sort_as_walked(map: PathMap, previous: Register, now: Register) -> Bool {
+  every a, _ in now.entries {
+    every b, _ in now.entries {
+      if walks.comes_before(map, now, a, b) {
+        a.label < b.label or (previous.entries.has(a) and previous.entries.has(b))
+      }
+    }
+  }
+}
+
 pub fn new_codes_are_in_order(map: PathMap, previous: Register, now: Register) -> Bool {
+  claim if result { new_codes_sort_as_walked(map, previous, now) }
+
   var rows = Map<(Route, Kind), List<Sign>>()
   for code, entry in now.entries {
+    invariant every done, found in now.entries {
+      if not _rest.has(done)
+          and found.status == :active
+          and walks.distance_to(map, now, done.route, found.place) is some(distance) {
+        rows.get((done.route, done.kind)) is some(signs) and signs.has(Sign {
+          label: done.label,
+          distance,
+          is_new: not previous.entries.has(done),
+        })
+      }
+    }
+
     if entry.status == :retired { continue }
     distance = walks.distance_to(map, now, code.route, entry.place) else continue
     sign = Sign { label: code.label, distance, is_new: not previous.entries.has(code) }
@@ -37,8 +61,28 @@ pub fn new_codes_are_in_order(map: PathMap, previous: Register, now: Register) -
 }
 
 fn is_in_order(signs: [Sign]) -> Bool {
+  claim if result {
+    every a in signs {
+      every b in signs {
+        if a.label < b.label and (a.is_new or b.is_new) { a.distance <= b.distance }
+      }
+    }
+  }
+
+  sorted = signs.sorted_by(sign => sign.label)
   var farthest: Metres = 0, farthest_new: Metres = 0
-  for sign in signs.sorted_by(sign => sign.label) {
+  for at, sign in sorted {
+    invariant every i in 0..at {
+      sorted[i].distance <= farthest
+        and (not sorted[i].is_new or sorted[i].distance <= farthest_new)
+    }
+
+    invariant every j in 0..at {
+      every i in 0..j {
+        if sorted[i].is_new or sorted[j].is_new { sorted[i].distance <= sorted[j].distance }
+      }
+    }
+
     if sign.distance < if sign.is_new { farthest } else { farthest_new } { return false }
     farthest = max(farthest, sign.distance)
     if sign.is_new { farthest_new = sign.distance }

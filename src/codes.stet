@@ -46,6 +46,12 @@ pub fn Code.sort_key(self) -> (Text, List<Label>, Label) {
   }
 }
 
+// Signs of one kind on one route are listed in the order of their labels.
+pub proof fn sort_key_follows_label(a: Code, b: Code) {
+  require a.route == b.route, a.kind == b.kind, a.label < b.label
+  claim a.sort_key() < b.sort_key()
+}
+
 pub Code is Shown {
   fn text(self) -> Text {
     var text = copy @route.entrance

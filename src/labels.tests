@@ -13,6 +13,22 @@ test "a label reads back" (original: Label) {
   expect original == floor or Label.read("{original}") == original
 }
 
+// The claims compare labels as values, but a walker compares what's painted.
+test "labels sort as their painted numbers and letters do" (
+  a: Label,
+  b: Label,
+  is_same_number: Bool,
+) {
+  other = if is_same_number { Label { ..b, number: a.number } } else { b }
+  expect (a < other) == (as_painted(a) < as_painted(other))
+}
+
+fn as_painted(original: Label) -> (Int, Text) {
+  text = "{original}"
+  digit_count = text.bytes.count(byte => byte.is_digit())
+  (text[..digit_count].to_int() else panic("{text} begins with a number"), text[digit_count..])
+}
+
 test "numbers go on past the last, and skip those that are taken" {
   expect fitted("", "", 3) == "1 2 3"
   expect fitted("4N", "", 3, taken: "5 7") == "6 8 9"

@@ -34,6 +34,9 @@ pub fn revise(map: PathMap, previous: Register, approved: [Code]) -> Revision {
   }
 
   claim if succeeds { audit.new_codes_lead_there(map, previous, result.register) }
+  claim if succeeds {
+    audit.new_codes_sort_as_walked(map, previous, result.register)
+  }
 
   var register = with_retirements(previous, approved)
   numbered = numbering.number(map, register, walks.misleading_signs(map, register))

@@ -1,7 +1,7 @@
 // Follows painted codes on today's map, to find those that would mislead a walker.
 import ./codes { Code, Route }
 import ./maps { Metres, Name, PathMap, Position }
-import ./registers { Branch, Place, Register }
+import ./registers { Branch, Entry, Place, Register }
 
 // The first thing that goes wrong on the walk.
 pub type Fault = closed(path: Name) | not_at_junction(Branch) | not_passed(Place)
@@ -31,14 +31,37 @@ spec fn can_take(map: PathMap, branch: Branch) -> Bool {
     and path.junctions.has(branch.junction)
 }
 
+// These are active signs of one kind on one route, and a walker on it meets `a` before `b`. That's
+// false of two that are level.
+pub spec fn comes_before(map: PathMap, register: Register, a: Code, b: Code) -> Bool {
+  if a.route != b.route or a.kind != b.kind { return false }
+  last = a.route.last_branch() else return false
+  Entry { place: :branch(taken), .. } = register.entries.get(last) else return false
+  Entry { place: first, status: :active } = register.entries.get(a) else return false
+  Entry { place: second, status: :active } = register.entries.get(b) else return false
+  passes(map, taken, first)
+    and position_on(map, taken.path, first) is some(near)
+    and position_on(map, taken.path, second) is some(far)
+    and near != far
+    and is_ahead(taken, near, far)
+}
+
 spec fn passes(map: PathMap, branch: Branch, place: Place) -> Bool {
-  path = map.paths.get(branch.path) else return false
-  start = path.junctions.get(branch.junction) else return false
+  position_on(map, branch.path, :branch(branch)) is some(start)
+    and position_on(map, branch.path, place) is some(at)
+    and is_ahead(branch, start, at)
+}
+
+// Where a door or a branch's junction is on a path, or none if it isn't on it.
+spec fn position_on(map: PathMap, path: Name, place: Place) -> Position? {
+  footpath = map.paths.get(path) else return none
   match place {
-    :branch(next) => path.junctions.get(next.junction) is some(at) and is_ahead(branch, start, at)
-    :door(name) => map.doors.get(name) is some(door)
-      and door.path == branch.path
-      and is_ahead(branch, start, door.at)
+    :branch(next) => footpath.junctions.get(next.junction)
+    :door(name) => if map.doors.get(name) is some(door) and door.path == path {
+      door.at
+    } else {
+      none
+    }
   }
 }
 
