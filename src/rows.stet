@@ -1,4 +1,6 @@
 // A row is the signs of one kind along one route: its doors, or the branches that leave it.
+part proofs/rows
+
 import ./labels { Label }
 import ./maps { Metres }
 
@@ -12,36 +14,127 @@ pub data Disorder { earlier: Label, later: Label }
 
 pub type Fitting = fitted(Label) | blocked(Disorder)
 
+// A label has to be free, above those of the signs that the walker has passed, and below the rest.
+// A sign is only blocked by one on each side of it, which leave no such label.
+spec fn suits(row: Row, distance: Metres, fitting: Fitting) -> Bool {
+  match fitting {
+    :fitted(label) => label > labels.floor
+      and not row.taken.has(label)
+      and every sign in row.standing {
+        if sign.0 <= distance { sign.1 < label } else { label < sign.1 }
+      }
+    :blocked(disorder) => disorder.later < disorder.earlier
+      and (any sign in row.standing { sign.0 <= distance and sign.1 == disorder.earlier })
+      and (any sign in row.standing { sign.0 > distance and sign.1 == disorder.later })
+  }
+}
+
+spec fn rises(first: Fitting, second: Fitting) -> Bool {
+  if first is :fitted(a) and second is :fitted(b) { a < b } else { true }
+}
+
+spec fn are_rising(fittings: [Fitting]) -> Bool {
+  every j in 0..fittings.size {
+    every i in 0..j { rises(fittings[i], fittings[j]) }
+  }
+}
+
 // Returns a fitting for each new sign. One that's level with a standing sign goes after it.
 pub fn Row.fit(self, distances: [Metres]) -> List<Fitting> {
   require distances.is_sorted()
+  claim result.size == distances.size
+  claim every at, fitting in result { suits(self, distances[at], fitting) }
+  claim are_rising(result)
 
-  standing = @standing.sorted()
-  var highest_before: List<Label> = [labels.floor]
-  for at, (_, label) in standing { highest_before.push(max(highest_before[at], label)) }
-
-  var lowest_after = List<Label?>.filled(standing.size + 1, none)
-  for at, (_, label) in reverse standing {
-    lowest_after[at] = if labels.is_below(label, lowest_after[at + 1]) {
-      label
-    } else {
-      lowest_after[at + 1]
-    }
-  }
+  standing = @standing.sorted_by(sign => sign.0)
+  lows = highest_before(standing)
+  highs = lowest_after(standing)
 
   // Signs that fall in the same gap are fitted together, so that they share its room.
-  gaps = distances.map(distance => standing.partition_point(sign => sign.0 <= distance))
   var fittings = List<Fitting>()
-  for run in gaps.chunks_by(gap => gap) {
-    low = highest_before[run[0]]
-    high = lowest_after[run[0]]
-    if high is some(later) and later < low {
-      fittings.grow_by(run.size, :blocked(Disorder { earlier: low, later }))
-      continue
+  while fittings.size < distances.size {
+    invariant fittings.size <= distances.size
+    invariant every at, fitting in fittings { suits(self, distances[at], fitting) }
+    invariant are_rising(fittings)
+    invariant if 0 < fittings.size < distances.size {
+      any sign in @standing {
+        distances[fittings.size - 1] < sign.0 <= distances[fittings.size]
+      }
     }
 
-    for label in labels.fit(low, high, run.size, @taken) { fittings.push(:fitted(label)) }
+    rest = distances[fittings.size..]
+    (gap, count) = first_gap(standing, rest)
+    run = fit_gap(lows[gap], highs[gap], count, @taken)
+    prove every sign in @standing { standing.has(sign) }
+    prove every sign in standing { @standing.has(sign) }
+    prove every i in 0..count { suits(self, rest[i], run[i]) } by {
+      gap_suits(self, standing, gap, lows[gap], highs[gap], rest[i], run[i])
+    }
+
+    prove every i in 0..fittings.size {
+      every j in 0..count { rises(fittings[i], run[j]) }
+    } by {
+      prove distances[i] <= distances[fittings.size - 1] and rest[0] <= rest[j]
+      sign_between_orders(self, distances[i], fittings[i], rest[j], run[j])
+    }
+
+    fittings.append(run)
   }
 
   fittings
+}
+
+// Returns the gap that the first new sign falls in, and how many fall there. Gap 0 is before the
+// first standing sign, gap 1 is after it, and so on.
+fn first_gap(standing: [(Metres, Label)], distances: [Metres]) -> (Size, Size) {
+  proved require every j in 0..standing.size {
+    every i in 0..j { standing[i].0 <= standing[j].0 }
+  }
+
+  proved require distances.is_sorted(), distances.size > 0
+  claim result.0 <= standing.size and 0 < result.1 <= distances.size
+  claim every at, sign in standing {
+    every distance in distances[..result.1] { (sign.0 <= distance) == (at < result.0) }
+  }
+
+  claim result.1 == distances.size
+    or (result.0 < standing.size and standing[result.0].0 <= distances[result.1])
+
+  gap = standing.partition_point(sign => sign.0 <= distances[0])
+  next = standing.get(gap) else return (gap, distances.size)
+  (gap, distances.partition_point(distance => distance < next.0))
+}
+
+fn fit_gap(low: Label, high: Label?, count: Size, taken: Set<Label>) -> List<Fitting> {
+  claim result.size == count and are_rising(result)
+  claim every fitting in result { is_within(low, high, taken, fitting) }
+
+  if high is some(later) and later < low {
+    return List.filled(count, Fitting.blocked(Disorder { earlier: low, later }))
+  }
+
+  labels.fit(low, high, count, taken).map(label => Fitting.fitted(label))
+}
+
+// Returns the highest label before each gap.
+fn highest_before(signs: [(Metres, Label)]) -> List<Label> {
+  claim result.size == signs.size + 1
+  claim every gap, low in result { is_highest_before(signs, gap, low) }
+
+  var highest: List<Label> = [labels.floor]
+  for at, (_, label) in signs { highest.push(max(highest[at], label)) }
+  highest
+}
+
+// Returns the lowest label after each gap, which is none for the last.
+fn lowest_after(signs: [(Metres, Label)]) -> List<Label?> {
+  claim result.size == signs.size + 1
+  claim every gap, high in result { is_lowest_after(signs, gap, high) }
+
+  var lowest = List<Label?>.filled(signs.size + 1, none)
+  for at, (_, label) in reverse signs {
+    lowest[at] = if labels.is_below(label, lowest[at + 1]) { label } else { lowest[at + 1] }
+  }
+
+  lowest
 }
