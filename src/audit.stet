@@ -1,8 +1,9 @@
-// Checks a finished register against the rules for new codes, with no help from the code that chose
-// them.
+// Checks a finished register against the rules, with no help from the code that chose its new
+// codes.
 import ./codes { Code, Kind, Route }
 import ./labels { Label }
-import ./maps { Metres, PathMap }
+import ./maps { Metres, Name, PathMap }
+import ./numbering { Obstacle }
 import ./registers { Register }
 import ./walks
 
@@ -89,4 +90,18 @@ fn is_in_order(signs: [Sign]) -> Bool {
   }
 
   true
+}
+
+// The doors that wait are exactly those on the map that have no code.
+pub spec fn lists_waiting_doors(map: PathMap, now: Register, waiting: Map<Name, Obstacle>) -> Bool {
+  every door: Name {
+    waiting.has(door) == (map.doors.has(door) and not now.has_code(door))
+  }
+}
+
+pub fn no_door_is_forgotten(map: PathMap, now: Register, waiting: Map<Name, Obstacle>) -> Bool {
+  claim result == lists_waiting_doors(map, now, waiting)
+
+  waiting.all((door, _) => map.doors.has(door))
+    and map.doors.all((door, _) => now.coded_doors.has(door) != waiting.has(door))
 }

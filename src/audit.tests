@@ -26,3 +26,19 @@ test "painted codes may be out of order with each other" {
   put_door(edit map, "Amina", "Market Lane", 30)
   expect passes(map, "KB-1/0N") == (true, true)
 }
+
+test "a door on the map has to have a code or be listed as waiting, and not both" {
+  var map = sample_map()
+  put_door(edit map, "Gathoni", "Market Lane", 15)
+  expect is_accepted(map, ["Gathoni"])
+  expect not is_accepted(map, [])
+  expect not is_accepted(map, ["Gathoni", each("Amina", "Nobody")])
+}
+
+fn is_accepted(map: PathMap, waiting: [Name]) -> Bool {
+  no_door_is_forgotten(
+    map,
+    sample_register(),
+    Map.of(waiting, door => (door, Obstacle.no_open_route)),
+  )
+}

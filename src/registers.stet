@@ -42,7 +42,7 @@ pub data BadRegister { message: Text }
 const columns: List<Text> = ["code", "status", "door", "path", "junction", "heading"]
 
 // This entry is the door's, and it's in use.
-pub spec fn is_current_for(entry: Entry, door: Name) -> Bool {
+spec fn is_current_for(entry: Entry, door: Name) -> Bool {
   entry.status == :active and entry.place == :door(door)
 }
 
@@ -88,6 +88,11 @@ pub fn Register.entry(self, code: Code) -> read Entry {
 
 pub fn Register.is_active(self, code: Code) -> Bool {
   @entries.get(code) is some(entry) and entry.status == :active
+}
+
+// The door has an active code.
+pub spec fn Register.has_code(self, door: Name) -> Bool {
+  any _, entry in @entries { is_current_for(entry, door) }
 }
 
 pub fn Register.sorted_codes(self) -> List<Code> {

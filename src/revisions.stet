@@ -38,20 +38,35 @@ pub fn revise(map: PathMap, previous: Register, approved: [Code]) -> Revision {
     audit.new_codes_sort_as_walked(map, previous, result.register)
   }
 
+  claim if succeeds {
+    audit.lists_waiting_doors(map, result.register, result.waiting)
+  }
+
+  // No door on the map loses its code without getting another.
+  claim if succeeds {
+    every door, _ in map.doors {
+      if previous.has_code(door) { result.register.has_code(door) }
+    }
+  }
+
   var register = with_retirements(previous, approved)
   numbered = numbering.number(map, register, walks.misleading_signs(map, register))
+  for (code, place) in numbered.issued { register.issue(code, place) }
+  if not audit.new_codes_work(map, previous, register) { panic("a new code is misleading") }
+  if not audit.new_codes_are_in_order(map, previous, register) {
+    panic("a new code is out of order")
+  }
+
+  if not audit.no_door_is_forgotten(map, register, numbered.waiting) {
+    panic("the list of waiting doors is wrong")
+  }
+
   for code, entry in previous.entries {
     if entry.status == :active
         and entry.place is :door(door)
         and numbered.waiting.get(door) is some(obstacle) {
       fail Refusal.door_left_without(code, door, obstacle)
     }
-  }
-
-  for (code, place) in numbered.issued { register.issue(code, place) }
-  if not audit.new_codes_work(map, previous, register) { panic("a new code is misleading") }
-  if not audit.new_codes_are_in_order(map, previous, register) {
-    panic("a new code is out of order")
   }
 
   misleading = walks.misleading_signs(map, register)
