@@ -6,7 +6,7 @@ import ./codes { Code }
 import ./legacy { Legacy }
 import ./maps { Door, Footpath, Metres, Name, PathMap, Position }
 import ./registers { Place, Register }
-import ./revisions { Revision }
+import ./revisions { Refusal, Revision }
 import ./samples { door_codes }
 
 // There are few junctions and positions, so that loops and ties are common.
@@ -140,10 +140,11 @@ fn check_codes(map: PathMap, previous: Register, approved: [Code], revision: Rev
 
 fn check_doors(map: PathMap, previous: Register, revision: Revision) {
   coded = door_codes(revision.register)
+  had_codes = door_codes(previous)
   reached = paths_in_reach(map)
   for name, door in map.doors {
     expect coded.has(name) != revision.waiting.has(name)
-    if door_codes(previous).has(name) { expect coded.has(name) }
+    if had_codes.has(name) { expect coded.has(name) }
     match revision.waiting.get(name) else continue {
       :no_open_route => expect not reached.has(door.path)
       :out_of_order(earlier, later) =>
@@ -152,19 +153,58 @@ fn check_doors(map: PathMap, previous: Register, revision: Revision) {
   }
 }
 
+// Approves a few codes, and sometimes a branch along with all that's on it.
+fn any_approvals(edit rng: Rng, register: Register) -> List<Code> {
+  var approved = register.entries.keys().filter(_ => rng.below(15) == 0)
+  for code in register.sorted_codes() {
+    if code.route.last_branch() is some(last) and approved.has(last) and rng.below(8) > 0 {
+      approved.push(code)
+    }
+  }
+
+  approved
+}
+
+// Carries out approvals as a mapper would in a text editor. That gives none if it leaves an active
+// code on a retired branch.
+fn retired_by_hand(register: Register, approved: [Code]) -> Register? {
+  var text = register.to_csv()
+  for code in approved { text = text.replace("\n{code},active,", "\n{code},retired,") }
+  Register.read(text) catch _ { none }
+}
+
+// Returns none if the approvals are refused, after checking that they had to be.
+fn checked_revision(map: PathMap, previous: Register, approved: [Code]) -> Revision? {
+  edited = retired_by_hand(previous, approved) else {
+    expect revisions.revise(map, previous, approved) fails Refusal.branch_in_use(_, _)
+    return none
+  }
+
+  expected = revisions.revise(map, edited, [])
+  check_codes(map, edited, [], expected)
+  check_doors(map, edited, expected)
+
+  coded = door_codes(previous)
+  revision = revisions.revise(map, previous, approved) catch refusal {
+    expect refusal is :door_left_without(code, door, obstacle)
+      and coded.get(door) == code
+      and expected.waiting.get(door) == obstacle
+    return none
+  }
+
+  expect revision == expected
+  check_codes(map, previous, approved, revision)
+  check_doors(map, previous, revision)
+  revision
+}
+
 test "the rules hold through years of changes" (seed: u64) {
   var rng = random.new(seed)
   var map = any_map(edit rng), register = Register.empty()
   for _ in 0..8 {
-    chosen = register.entries.keys().filter(_ => rng.below(15) == 0)
-
-    // A refused approval is withdrawn. With none, there's nothing to refuse.
-    (approved, revision) = (copy chosen, revisions.revise(map, register, chosen)) catch _ {
-      (List<Code>(), revisions.revise(map, register, []))
-    }
-
-    check_codes(map, register, approved, revision)
-    check_doors(map, register, revision)
+    revision = checked_revision(map, register, any_approvals(edit rng, register))
+      else checked_revision(map, register, [])
+      else panic("with no approvals, there's nothing to refuse")
 
     register = Register.read(legacy.check(json.encode(map), revision).csv)
     expect register.entries == revision.register.entries

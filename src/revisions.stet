@@ -3,7 +3,7 @@ import ./audit
 import ./codes { Code }
 import ./maps { Name, PathMap }
 import ./numbering { Obstacle }
-import ./registers { Register }
+import ./registers { Entry, Register }
 import ./walks { Fault }
 
 pub data Revision { register: Register, misleading: Map<Code, Fault>, waiting: Map<Name, Obstacle> }
@@ -24,7 +24,32 @@ pub spec fn honors(now: Register, previous: Register, approved: [Code]) -> Bool 
   }
 }
 
+// A refusal names a code that the mapper approved, and what it says of the register is true. So a
+// run with no approvals is never refused. This doesn't say that a door's obstacle is real.
+pub spec fn is_grounded(
+  refusal: Refusal,
+  map: PathMap,
+  previous: Register,
+  approved: [Code],
+) -> Bool {
+  match refusal {
+    :unknown_code(code) => approved.has(code) and not previous.entries.has(code)
+    :branch_in_use(branch, user) => approved.has(branch)
+      and user.route.last_branch() == branch
+      and previous.is_active(user)
+      and not approved.has(user)
+    :door_left_without(code, door, _) => approved.has(code)
+      and previous.entries.get(code) == Entry { place: :door(door), status: :active }
+      and map.doors.has(door)
+  }
+}
+
 pub fn revise(map: PathMap, previous: Register, approved: [Code]) -> Revision {
+  claim if fails refusal { is_grounded(refusal, map, previous, approved) }
+  claim if succeeds {
+    every code in approved { previous.entries.has(code) }
+  }
+
   claim if succeeds { honors(result.register, previous, approved) }
   claim if succeeds {
     every code: Code {
@@ -75,6 +100,13 @@ pub fn revise(map: PathMap, previous: Register, approved: [Code]) -> Revision {
 
 fn with_retirements(previous: Register, approved: [Code]) -> Register {
   claim if succeeds { honors(result, previous, approved) }
+  claim if succeeds {
+    every code in approved { previous.entries.has(code) }
+  }
+
+  claim if fails refusal {
+    every map: PathMap { is_grounded(refusal, map, previous, approved) }
+  }
 
   for code in approved {
     if not previous.entries.has(code) { fail Refusal.unknown_code(code) }
