@@ -21,11 +21,14 @@
 7. A register is saved whole, only after the old reader has checked it, and never over another.
 
 ## Other rules
-- A path's new codes all count from one junction. One that's entered in the middle has a branch each
+- A path's new doors all count from one junction. One that's entered in the middle has a branch each
   way, and each branch has its own walking order.
 - A path keeps a painted approach while that works, even if a shorter one opens. Of several, the one
-  with the most doors wins, and then the nearest. Any other path is entered at the junction with the
-  shortest walk, and then the fewest turns.
+  with the most doors wins, counting both ways from its junction, and then the nearest.
+- Any other path is entered at the junction with the shortest walk, and then the fewest turns. That
+  walk takes each path from its approach, or is the painted way to another path at the same junction.
+- Walks that tie go by the names of their last junction and path. Then one that needs no new sign
+  wins, and then the lower code. The order of the lines in the map and the register never matters.
 - A branch gets a sign only when there's a door to reach by it.
 - New signs that are level go in order of their names, after any painted one that's level with them.
 - A sign whose door or junction is no longer on its branch keeps its number, but has no place in the

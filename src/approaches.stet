@@ -22,9 +22,15 @@ type Arrival { centimetres: i128, turns: Int, junction: Name, via: Text, way: Wa
 
 type PaintedApproach { arrival: Arrival, door_count: Int }
 
+// Different walks never tie, so the order of the map's lines can't decide between them.
 fn is_sooner(a: Arrival, b: Arrival) -> Bool {
-  (a.centimetres, a.turns, a.junction[..], a.via[..])
-    < (b.centimetres, b.turns, b.junction[..], b.via[..])
+  first = (a.centimetres, a.turns, a.junction[..], a.via[..])
+  second = (b.centimetres, b.turns, b.junction[..], b.via[..])
+  if first != second { return first < second }
+
+  :signed(route) = a.way else return false
+  :signed(rival) = b.way else return true
+  (route.entrance[..], route.turns[..]) < (rival.entrance[..], rival.turns[..])
 }
 
 // Returns none for a path that no open route reaches.
@@ -108,8 +114,8 @@ fn Approaches.enter(
   }
 }
 
-// Where several painted branches lead along a path, the one with the most doors wins, and then the
-// one that's reached soonest. `working` has each branch before those that leave it.
+// Of a path's painted approaches, the one with the most doors wins, and then the one that's reached
+// soonest. `working` has each branch before those that leave it.
 fn painted_approaches(
   map: PathMap,
   register: Register,
@@ -121,6 +127,14 @@ fn painted_approaches(
     if code.kind == :door and entry.status == :active and not misleading.has(code) {
       door_counts.increment(code.route)
     }
+  }
+
+  // An approach in the middle of a path has a branch each way, and the doors on both count.
+  var totals = Map<(Route, Name, Name), Int>()
+  for (code, branch) in working {
+    totals.get_or_insert((code.route, branch.path, branch.junction), 0) += door_counts.get(
+      code.onward()
+    ) else 0
   }
 
   var best = Map<Name, PaintedApproach>(), starts = Map<Route, (Branch, i128)>()
@@ -141,7 +155,9 @@ fn painted_approaches(
       way: :signed(code.route),
     }
 
-    painted = PaintedApproach { arrival, door_count: door_counts.get(code.onward()) else 0 }
+    door_count = totals.get((code.route, branch.path, branch.junction))
+      else panic("every working branch was counted")
+    painted = PaintedApproach { arrival, door_count }
     if best.get(branch.path) is some(rival) and not painted.beats(rival) { continue }
     best[branch.path] = painted
   }

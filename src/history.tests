@@ -2,10 +2,12 @@
 // checks come from the spec's words, and use none of the code that chooses or follows routes.
 import json
 import random { Rng }
-import ./codes { Code }
+import ./codes { Code, Route }
+import ./labels { Label }
 import ./legacy { Legacy }
 import ./maps { Door, Footpath, Metres, Name, PathMap, Position }
-import ./registers { Place, Register }
+import ./model { can_walk, last_stretch }
+import ./registers { Branch, Heading, Place, Register }
 import ./revisions { Refusal, Revision }
 import ./samples { door_codes }
 
@@ -53,44 +55,6 @@ fn change(edit rng: Rng, edit map: PathMap) {
     6 => _ = map.doors.swap_remove("d{rng.below(60)}")
     else => put_door(edit rng, edit map)
   }
-}
-
-fn position(map: PathMap, path: Name, place: Place) -> Position? {
-  match place {
-    :branch(next) => (try map.paths.get(path)).junctions.get(next.junction)
-    :door(name) => if map.doors.get(name) is some(door) and door.path == path {
-      door.at
-    } else {
-      none
-    }
-  }
-}
-
-// How far a sign stands from the turn before it.
-fn last_stretch(map: PathMap, register: Register, code: Code) -> Metres? {
-  place = register.entry(code).place
-  last = code.route.last_branch() else {
-    return if place is :branch(first) and map.entrances.get(code.route.entrance) == first.junction {
-      0
-    } else {
-      none
-    }
-  }
-
-  :branch(branch) = register.entry(last).place else return none
-  from = try position(map, branch.path, :branch(branch))
-  to = try position(map, branch.path, place)
-  if from == to or (from < to) == (branch.heading == :up) { (to - from).abs() } else { none }
-}
-
-fn can_walk(map: PathMap, register: Register, code: Code) -> Bool {
-  if register.entry(code).place is :branch(branch) {
-    path = map.paths.get(branch.path) else return false
-    if path.closed or not path.junctions.has(branch.junction) { return false }
-  }
-
-  if code.route.last_branch() is some(last) and not can_walk(map, register, last) { return false }
-  last_stretch(map, register, code) is not none
 }
 
 fn paths_in_reach(map: PathMap) -> Set<Name> {
@@ -153,6 +117,36 @@ fn check_doors(map: PathMap, previous: Register, revision: Revision) {
   }
 }
 
+// Each door that had no code is reached by its path's approach, or else is held up on the way.
+fn check_approaches(map: PathMap, previous: Register, revision: Revision) {
+  now = revision.register
+  approaches = model.approaches(map, previous)
+  had_codes = door_codes(previous)
+  coded = door_codes(now)
+  for name, door in map.doors {
+    if had_codes.has(name) { continue }
+    walk = approaches.get(door.path) else {
+      expect revision.waiting.get(name) == :no_open_route
+      continue
+    }
+
+    branches = model.branches_toward(map, walk, door.path, door.at)
+    (route, unsigned) = model.follow_signs(now, walk.entrance, branches)
+    if coded.get(name) is some(code) {
+      expect code.route == route and unsigned is none
+      continue
+    }
+
+    place = if unsigned is some(branch) { Place.branch(branch) } else { Place.door(name) }
+    expect revision.waiting.get(name) is some(:out_of_order(earlier, later))
+      and (earlier.route, earlier.kind) == (route, place.kind())
+      and model.stretch(map, now, route, place) is some(distance)
+      and last_stretch(map, now, earlier) is some(near)
+      and last_stretch(map, now, later) is some(far)
+      and near <= distance < far
+  }
+}
+
 // Approves a few codes, and sometimes a branch along with all that's on it.
 fn any_approvals(edit rng: Rng, register: Register) -> List<Code> {
   var approved = register.entries.keys().filter(_ => rng.below(15) == 0)
@@ -183,6 +177,7 @@ fn checked_revision(map: PathMap, previous: Register, approved: [Code]) -> Revis
   expected = revisions.revise(map, edited, [])
   check_codes(map, edited, [], expected)
   check_doors(map, edited, expected)
+  check_approaches(map, edited, expected)
 
   coded = door_codes(previous)
   revision = revisions.revise(map, previous, approved) catch refusal {
@@ -210,6 +205,74 @@ test "the rules hold through years of changes" (seed: u64) {
     expect register.entries == revision.register.entries
     for _ in 0..5 { change(edit rng, edit map) }
   }
+}
+
+// Paints signs along random walks, with random numbers. A history seldom gives a path rival
+// approaches, or puts its signs out of order, and this usually does.
+fn any_register(edit rng: Rng, map: PathMap) -> Register {
+  var register = Register.empty(), routes = map.entrances.keys().map(entrance => Route { entrance })
+  var places = List<Place>()
+  for name, _ in map.doors { places.push(:door(name)) }
+  for path, footpath in map.paths {
+    for junction, _ in footpath.junctions {
+      for heading in Heading.all { places.push(:branch(Branch { path, junction, heading })) }
+    }
+  }
+
+  for _ in 0..300 {
+    route = copy routes[rng.below(routes.size)]
+    place = places[rng.below(places.size)]
+    label = Label.read("{1 + rng.below(9)}") else panic("it's a number")
+    code = Code { route, kind: place.kind(), label }
+    if register.entries.has(code)
+        or model.stretch(map, register, route, place) is none
+        or (place is :door(door) and register.coded_doors.has(door))
+        or register.entries.any((other, entry) => other.route == route and entry.place == place) {
+      continue
+    }
+
+    register.issue(code, place)
+    if code.kind == :branch { routes.push(code.onward()) }
+  }
+
+  register
+}
+
+test "the rules hold whatever was painted before" (seed: u64) {
+  var rng = random.new(seed), map = any_map(edit rng)
+  for _ in 0..30 { put_door(edit rng, edit map) }
+  register = any_register(edit rng, map)
+  for _ in 0..3 { change(edit rng, edit map) }
+  _ = checked_revision(map, register, [])
+  _ = checked_revision(map, register, any_approvals(edit rng, register))
+}
+
+fn shuffled<K: Key + Copy, V: Copy>(edit rng: Rng, items: Map<K, V>) -> Map<K, V> {
+  var pairs = items.map((key, value) => (key, value))
+  rng.shuffle(edit pairs)
+  Map.of_pairs(pairs)
+}
+
+test "the order of the map's lines and the register's rows doesn't matter" (seed: u64) {
+  var rng = random.new(seed), map = any_map(edit rng)
+  for _ in 0..30 { put_door(edit rng, edit map) }
+  register = any_register(edit rng, map)
+
+  var other_map = PathMap {
+    entrances: shuffled(edit rng, map.entrances),
+    paths: shuffled(edit rng, map.paths),
+    doors: shuffled(edit rng, map.doors),
+  }
+
+  for name, path in map.paths {
+    other_map.paths[name] = Footpath { ..path, junctions: shuffled(edit rng, path.junctions) }
+  }
+
+  text = register.to_csv()
+  var lines = text.lines()
+  rng.shuffle(edit lines[1..])
+  expect revisions.revise(other_map, Register.read(lines.join("\n")), [])
+    == revisions.revise(map, register, [])
 }
 
 test "a first register is the one that the old writer makes, and a second run changes nothing" (
