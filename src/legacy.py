@@ -4,8 +4,11 @@ from stet import NoDirections, Reading
 
 
 def read_codes(map_text, register_text):
-    problems = door_register.Reader(map_text, register_text).problems
-    return [Reading(code, problem is not None) for code, problem in problems.items()]
+    reader = door_register.Reader(map_text, register_text)
+    readings = dict.fromkeys(reader.retired, Reading.retired)
+    for code, problem in reader.problems.items():
+        readings[code] = Reading.works if problem is None else Reading.misleading
+    return readings
 
 
 def directions(map_text, register_text, code):

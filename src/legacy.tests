@@ -1,4 +1,4 @@
-import ./samples { map_text, register_text, sample_map, sample_register }
+import ./samples { code, map_text, register_text, sample_map, sample_register }
 
 fn objection(map: Str) -> Text {
   _ = check(map, revisions.revise(sample_map(), sample_register(), [])) catch Objection(e) {
@@ -27,9 +27,24 @@ test "the old reader objects to a code that doesn't work on its map" {
 
 test "a code that the old reader misses or adds is an objection" {
   readings = Legacy.read_codes(map_text, register_text)
-  Legacy.read_codes.answer_next(copy readings[1..])
-  expect objection(map_text) == "it reads {readings[0].code} differently"
+  var fewer = copy readings, more = copy readings
+  _ = fewer.swap_remove("KB-1")
+  Legacy.read_codes.answer_next(fewer)
+  expect objection(map_text) == "it reads KB-1 differently"
 
-  Legacy.read_codes.answer_next(readings + [Reading { code: "KB-2", is_misleading: false }])
+  more["KB-2"] = each(Reading.all)
+  Legacy.read_codes.answer_next(more)
   expect objection(map_text) == "it also finds KB-2"
 }
+
+test "the old reader has to find each retired code, and take it to be retired" {
+  revision = revisions.revise(sample_map(), sample_register(), [code("KB-1/1")])
+  var readings = Legacy.read_codes(map_text, check(map_text, revision).csv)
+  expect readings.swap_remove("KB-1/1") == :retired
+
+  if each<Reading?>(none, :works, :misleading) is some(reading) { readings["KB-1/1"] = reading }
+  Legacy.read_codes.answer_next(readings)
+  expect check(map_text, revision) fails Objection { reason: "it reads KB-1/1 differently" }
+}
+
+test "it's an objection if the old reader fails" { expect objection("not a map") != "none" }

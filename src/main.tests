@@ -75,7 +75,7 @@ test "a run that's refused says why, and saves nothing" with scenarios {
 
 test "nothing is saved if the old reader objects" with scenarios {
   with_tool(() => {
-    Legacy.read_codes.answer_next([])
+    Legacy.read_codes.answer_next(Map())
     expect run_command("update grown old -o new")
       == failure(3, "the old reader objects, so nothing was saved: it reads KB-1 differently")
     expect read_file("new") is none
