@@ -2,6 +2,7 @@
 // sees just what it would see on disk. legacy.py answers the port.
 import glue
 import ./codes { Code }
+import ./registers { Register }
 import ./revisions { Revision }
 
 // What the old reader makes of a code.
@@ -54,7 +55,12 @@ pub fn check(map_text: Str, revision: Revision) -> CheckedRegister {
     }
   }
 
-  csv = revision.register.to_csv()
+  // The next update will start from just this register.
+  claim if succeeds {
+    Register.read(result.csv).entries == revision.register.entries
+  }
+
+  csv = revision.register.to_checked_csv()
   readings = Legacy.read_codes(map_text, csv) catch e { fail Objection { reason: "{e.message}" } }
   compare(readings, revision)
   CheckedRegister { csv }

@@ -221,6 +221,17 @@ fn read_row(cells: [Text]) -> (Code, Entry) {
   (code, Entry { place: :branch(Branch { path, junction, heading }), status })
 }
 
+// The saved text is the only record of what's painted and retired, so it's read back before it's
+// used. A row that was lost or changed here would let a later run change or reuse its code.
+pub fn Register.to_checked_csv(self) -> Text {
+  claim Register.read(result).entries == @entries
+
+  text = @to_csv()
+  saved = Register.read(text) catch e { panic("the new register can't be read: {e.message}") }
+  if saved.entries != @entries { panic("the new register reads back differently") }
+  text
+}
+
 pub fn Register.to_csv(self) -> Text {
   var writer = csv.Writer.for_programs(',', line_ending: :lf)
   writer.write_row(columns)
