@@ -5,7 +5,7 @@ import ./labels { Label }
 import ./maps { Metres, Name, PathMap }
 import ./numbering { Obstacle }
 import ./registers { Register }
-import ./walks
+import ./walks { Fault }
 
 type Sign { label: Label, distance: Metres, is_new: Bool }
 
@@ -15,10 +15,15 @@ pub spec fn new_codes_lead_there(map: PathMap, previous: Register, now: Register
   }
 }
 
-pub fn new_codes_work(map: PathMap, previous: Register, now: Register) -> Bool {
-  claim if result { new_codes_lead_there(map, previous, now) }
+pub fn new_codes_work(
+  map: PathMap,
+  previous: Register,
+  now: Register,
+  misleading: Map<Code, Fault>,
+) -> Bool {
+  proved require walks.lists_misleading(map, now, misleading)
+  claim result == new_codes_lead_there(map, previous, now)
 
-  misleading = walks.misleading_signs(map, now)
   every code, entry in now.entries {
     previous.entries.has(code) or (entry.status == :active and not misleading.has(code))
   }

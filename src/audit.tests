@@ -5,7 +5,7 @@ fn passes(map: PathMap, new_code: Str) -> (Bool, Bool) {
   var with_door = copy map, now = sample_register()
   put_door(edit with_door, "Gathoni", "Market Lane", 15)
   now.issue(code(new_code), :door("Gathoni"))
-  works = new_codes_work(with_door, sample_register(), now)
+  works = new_codes_work(with_door, sample_register(), now, walks.misleading_signs(with_door, now))
   (works, new_codes_are_in_order(with_door, sample_register(), now))
 }
 

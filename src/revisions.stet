@@ -52,10 +52,7 @@ pub fn revise(map: PathMap, previous: Register, approved: [Code]) -> Revision {
 
   claim if succeeds { honors(result.register, previous, approved) }
   claim if succeeds {
-    every code: Code {
-      result.misleading.has(code)
-        == (result.register.is_active(code) and not walks.leads_there(map, result.register, code))
-    }
+    walks.lists_misleading(map, result.register, result.misleading)
   }
 
   claim if succeeds { audit.new_codes_lead_there(map, previous, result.register) }
@@ -77,7 +74,11 @@ pub fn revise(map: PathMap, previous: Register, approved: [Code]) -> Revision {
   var register = with_retirements(previous, approved)
   numbered = numbering.number(map, register, walks.misleading_signs(map, register))
   for (code, place) in numbered.issued { register.issue(code, place) }
-  if not audit.new_codes_work(map, previous, register) { panic("a new code is misleading") }
+  misleading = walks.misleading_signs(map, register)
+  if not audit.new_codes_work(map, previous, register, misleading) {
+    panic("a new code is misleading")
+  }
+
   if not audit.new_codes_are_in_order(map, previous, register) {
     panic("a new code is out of order")
   }
@@ -94,7 +95,6 @@ pub fn revise(map: PathMap, previous: Register, approved: [Code]) -> Revision {
     }
   }
 
-  misleading = walks.misleading_signs(map, register)
   Revision { register, misleading, waiting: numbered.waiting }
 }
 

@@ -96,10 +96,15 @@ pub fn distance_to(map: PathMap, register: Register, route: Route, place: Place)
   distance_along(map, branch, place)
 }
 
-pub fn misleading_signs(map: PathMap, register: Register) -> Map<Code, Fault> {
-  claim every code: Code {
-    result.has(code) == (register.is_active(code) and not leads_there(map, register, code))
+// These signs are exactly the active ones that a walker can't follow.
+pub spec fn lists_misleading(map: PathMap, register: Register, signs: Map<Code, Fault>) -> Bool {
+  every code: Code {
+    signs.has(code) == (register.is_active(code) and not leads_there(map, register, code))
   }
+}
+
+pub fn misleading_signs(map: PathMap, register: Register) -> Map<Code, Fault> {
+  claim lists_misleading(map, register, result)
 
   var signs = Map<Code, Fault>(), known = Map<Code, Fault?>()
   for code, entry in register.entries {
