@@ -39,6 +39,20 @@ type Failure { cause: Cause, message: Text }
 // Only `save` writes files, and it only takes a register that the old reader has confirmed.
 claim never uses files except [files.read, save]
 
+// What's saved is a revision, untouched, and the old reader checked it on the map that it was made
+// for.
+claim before save(_, checked) {
+  last revisions.revise(map, _, _) returned revision
+    and last legacy.check(map_text, given) returned confirmed
+    and identical(given, revision)
+    and confirmed.csv == checked.csv
+    and PathMap.read(map_text) returns parsed
+    and identical(parsed, map)
+}
+
+// Nobody is told to paint a code until it's been saved.
+claim before report.of(_, _) { save returned _ }
+
 fn main() -> u8 {
   command = cli.read<Command>("doorcodes") catch e { return cli.report(e) }
   run(command) catch failure {
@@ -49,6 +63,19 @@ fn main() -> u8 {
 }
 
 fn run(command: Command) {
+  // From file to file, an update keeps every code, and retires just those on the command line.
+  claim before save(_, checked) {
+    if command is :update(_, previous, options) {
+      any io.read_text(file, _) returned text {
+        file == previous.path()
+          and Register.read(text) returns was
+          and revisions.honors(Register.read(checked.csv), was, options.approve)
+      }
+    }
+  }
+
+  claim if succeeds and command is :start(_, _) | :update(_, _, _) { save returned _ }
+
   match command {
     :start(map, options) => write_register(map.path(), Register.empty(), [], options.out.path())
     :update(map, previous, options) => write_register(
@@ -108,7 +135,15 @@ fn write_register(map_file: Path, previous: Register, approved: [Code], out: Pat
 // Any other file at this name may be the only record of what's painted, so it's never replaced.
 // The same register may be there, so that a run can be repeated to see its report.
 fn save(out: Path, register: CheckedRegister) {
+  claim never uses files except [io.update]
+  claim before io.update(file, _, _, _) { file == out }
+  claim if succeeds { io.update returned _ }
+
   io.update(out, existing => {
+    claim if succeeds {
+      result == register.csv.bytes and (existing is none or existing == result)
+    }
+
     if existing is some(bytes) and bytes != register.csv.bytes { fail io.error(out, :exists) }
     copy register.csv.bytes
   }) catch e {
