@@ -8,6 +8,7 @@ import ./legacy { Legacy }
 import ./maps { Door, Footpath, Metres, Name, PathMap, Position }
 import ./model { can_walk, last_stretch }
 import ./registers { Branch, Heading, Place, Register }
+import ./report
 import ./revisions { Refusal, Revision }
 import ./samples { door_codes }
 
@@ -147,6 +148,33 @@ fn check_approaches(map: PathMap, previous: Register, revision: Revision) {
   }
 }
 
+// The mapper only sees the report, so each of its lists has to be complete, and have no extras.
+fn check_report(map: PathMap, previous: Register, revision: Revision) {
+  now = revision.register
+  coded = door_codes(now)
+  text = report.of(previous, revision)
+  expect listed(text, "Signs to paint") == codes_where(now, code => not previous.entries.has(code))
+  expect listed(text, "Signs to paint out")
+    == codes_where(now, code => previous.is_active(code) and not now.is_active(code))
+  expect listed(text, "Misleading signs")
+    == codes_where(now, code => now.is_active(code) and not can_walk(map, now, code))
+  expect listed(text, "Doors waiting for a code")
+    == map.doors.keys().filter(door => not coded.has(door)).map(door => "{door}:").sorted()
+}
+
+fn codes_where(register: Register, is_wanted: fn(Code) -> Bool) -> List<Text> {
+  register.sorted_codes().filter(is_wanted).map(code => "{code}")
+}
+
+// Returns the first word of each line in one of a report's lists.
+fn listed(text: Str, title: Str) -> List<Text> {
+  (_, some(rest)) = text.cut_text("{title}: ") else panic("the report has this list")
+  lines = rest.lines()
+  end = 1 + (lines[1..].find_where(line => not line.starts_with("  ")) else lines.size - 1)
+  expect lines[0] == "{end - 1}"
+  lines[1..end].map(line => "{line.trim().cut(' ').0}")
+}
+
 // Approves a few codes, and sometimes a branch along with all that's on it.
 fn any_approvals(edit rng: Rng, register: Register) -> List<Code> {
   var approved = register.entries.keys().filter(_ => rng.below(15) == 0)
@@ -190,6 +218,7 @@ fn checked_revision(map: PathMap, previous: Register, approved: [Code]) -> Revis
   expect revision == expected
   check_codes(map, previous, approved, revision)
   check_doors(map, previous, revision)
+  check_report(map, previous, revision)
   revision
 }
 

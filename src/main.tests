@@ -82,11 +82,27 @@ test "nothing is saved if the old reader objects" with scenarios {
   })
 }
 
+test "a retired code stays retired from one file to the next" with scenarios {
+  with_tool(() => {
+    expect run_command("update grown old -o second").exit_code == 0
+    expect run_command("update map second -o third --approve KB-1/1N").exit_code == 0
+    expect run_command("update map third -o fourth").exit_code == 0
+
+    // The same door comes back to the same spot.
+    expect run_command("update grown fourth -o fifth").stdout
+      .starts_with("Signs to paint: 1\n  KB-1/1U  door Hamisi\n")
+    expect run_command("directions grown fifth KB-1/1N") == failure(1, "KB-1/1N is retired")
+  })
+}
+
 test "another file is never replaced" with scenarios {
   with_tool(() => {
     expect run_command(each("update grown old -o old", "start grown -o old"))
       == failure(2, `"old": it already exists`)
     expect read_file("old") == register_text
+
+    write_file("empty", "")
+    expect run_command("start map -o empty") == failure(2, `"empty": it already exists`)
   })
 }
 
