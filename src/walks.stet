@@ -96,6 +96,15 @@ pub fn distance_to(map: PathMap, register: Register, route: Route, place: Place)
   distance_along(map, branch, place)
 }
 
+// The code orders signs by distance, and that's just the order that the claims mean.
+pub proof fn distance_gives_walking_order(map: PathMap, register: Register, a: Code, b: Code) {
+  require register.is_active(a), register.is_active(b), a.route == b.route, a.kind == b.kind
+  claim comes_before(map, register, a, b)
+    == (distance_to(map, register, a.route, register.entry(a).place) is some(near)
+      and distance_to(map, register, b.route, register.entry(b).place) is some(far)
+      and near < far)
+}
+
 // These signs are exactly the active ones that a walker can't follow.
 pub spec fn lists_misleading(map: PathMap, register: Register, signs: Map<Code, Fault>) -> Bool {
   every code: Code {
