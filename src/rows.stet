@@ -53,9 +53,8 @@ pub fn Row.fit(self, distances: [Metres]) -> List<Fitting> {
   // Signs that fall in the same gap are fitted together, so that they share its room.
   var fittings = List<Fitting>()
   while fittings.size < distances.size {
-    invariant fittings.size <= distances.size
+    // The signs so far suit their places, and a standing sign parts them from the next gap's.
     invariant every at, fitting in fittings { suits(self, distances[at], fitting) }
-    invariant are_rising(fittings)
     invariant if 0 < fittings.size < distances.size {
       any sign in @standing {
         distances[fittings.size - 1] < sign.0 <= distances[fittings.size]
@@ -65,8 +64,6 @@ pub fn Row.fit(self, distances: [Metres]) -> List<Fitting> {
     rest = distances[fittings.size..]
     (gap, count) = first_gap(standing, rest)
     run = fit_gap(lows[gap], highs[gap], count, @taken)
-    prove every sign in @standing { standing.has(sign) }
-    prove every sign in standing { @standing.has(sign) }
     prove every i in 0..count { suits(self, rest[i], run[i]) } by {
       gap_suits(self, standing, gap, lows[gap], highs[gap], rest[i], run[i])
     }

@@ -99,10 +99,10 @@ pub fn distance_to(map: PathMap, register: Register, route: Route, place: Place)
 // The code orders signs by distance, and that's just the order that the claims mean.
 pub proof fn distance_gives_walking_order(map: PathMap, register: Register, a: Code, b: Code) {
   require register.is_active(a), register.is_active(b), a.route == b.route, a.kind == b.kind
-  claim comes_before(map, register, a, b)
-    == (distance_to(map, register, a.route, register.entry(a).place) is some(near)
-      and distance_to(map, register, b.route, register.entry(b).place) is some(far)
-      and near < far)
+  claim if distance_to(map, register, a.route, register.entries[a].place) returns to_a
+      and distance_to(map, register, b.route, register.entries[b].place) returns to_b {
+    comes_before(map, register, a, b) == (to_a is some(near) and to_b is some(far) and near < far)
+  }
 }
 
 // These signs are exactly the active ones that a walker can't follow.

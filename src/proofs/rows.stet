@@ -38,11 +38,6 @@ proof fn gap_suits(
   require is_highest_before(signs, gap, low), is_lowest_after(signs, gap, high)
   require is_within(low, high, row.taken, fitting)
   claim suits(row, distance, fitting)
-
-  if fitting is :fitted(label) {
-    prove every at in 0..gap { signs[at].1 < label }
-    prove every at in gap..signs.size { label < signs[at].1 }
-  }
 }
 
 // Two new signs are in order if a standing one is between them.
