@@ -19,6 +19,7 @@
 5. Every sign that a closed path makes misleading is listed, and no sign that still works.
 6. No door on the map loses its code without getting another, and every door left waiting is listed.
 7. A register is saved whole, only after the old reader has checked it, and never over another.
+8. A door has at most one active code, and no active code leads past a retired sign.
 
 ## Other rules
 - A path's new doors all count from one junction. One that's entered in the middle has a branch each

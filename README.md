@@ -61,22 +61,37 @@ which a plain alphabetical sort isn't. A suffix has no I or O, and never ends in
 room for another door.
 
 ## How sure it is
-**Proved**, of the step that makes the next register from a map, a register and the approvals:
-- Every earlier code stays in the register, for the same door or branch. It's retired only if the
-  mapper approved, and then stays retired, so it's never reused.
-- The signs found to be misleading are exactly the active ones that a walker can't follow along open
-  paths to their door or branch.
-- Numbers and suffixes that are fitted into a gap lie inside it, in order, and differ from those
-  given as taken. Finding the right gap is covered below.
+**Proved,** for any map, register and approvals:
+- An update keeps every code that it read, for the same door or branch. It retires just those that
+  the mapper approved, and a retired one stays retired, so it's never reused.
+- No door has two active codes, and no active code leads past a retired sign.
+- The signs found to be misleading are exactly the active ones that a walker can't follow, along open
+  paths and past active signs, to their door or branch.
+- An approval is only refused if its code is unknown, is a branch that an unapproved code still uses,
+  or belongs to a door that's on the map. That such a door couldn't get a new code is only tested.
+- Given the signs that stand along a branch, the labels fitted among them are free and in walking
+  order. A sign is only held up by two on either side of it that are out of order. Gathering those
+  signs and choosing the branch aren't proved, so the result is checked, as below.
+- Only a register that the old reader has checked is saved. The save refuses a file that holds
+  anything else, and the report only comes after it.
 
-**Checked on every run**, which stops before saving if a check fails:
-- Every new code can be followed along open paths. That check is proved to let no other through.
-- Every new code is in walking order with the active codes on its branch, and wasn't issued before.
-- The old reader reads the very text that's saved, finds the same active codes, and is misled by the
-  same ones.
+**Checked on every run.** These checks are proved to let nothing else through, and to come before the
+save. That a run passes them is only tested. One that doesn't saves nothing, and exits with 101, or
+with 3 if it's the old reader that objects.
+- Every new code can be followed along open paths and past active signs.
+- Every new code sorts in walking order with the active signs of its kind on its branch.
+- Every door on the map has a code or is listed as waiting, and one that had a code still has one.
+- The text that's saved reads back as the same register, so the next update starts from it.
+- The old reader reads that text with the same map. It finds the same codes, takes the same ones to
+  be retired, and is misled by the same ones.
 
-**Only tested:** reading and writing the files, the printed report, the choice of approaches, that
-every door gets a code or is listed as waiting, that no approval leaves a door on the map without a
-code, that a save is all or nothing, and the Python module. Random histories of small maps are checked
-against all the rules for codes, and first registers are compared with the old writer's. An update of
-120,000 doors on 5,000 paths takes about 8 seconds and 650 MB.
+**Only tested:**
+- That the map and the register are read as their text means. The proofs start from what was read,
+  and can't tell whether the register is the newest.
+- The choice of approaches, and that a door only waits when it has to. Random histories and random
+  registers of small maps are compared with a plain model, and first registers with the old writer's.
+- The printed report, whose four lists are checked on those random maps too.
+- That a save is all or nothing, even in a power cut or beside another run.
+- The Python module, and the directions that it gives.
+
+An update of 120,000 doors on 5,000 paths takes 4 to 8 seconds, and about 680 MB.
