@@ -66,6 +66,13 @@ test "a door waits if the painted doors around it are out of order" {
   expect numbered(map).waiting.get("Gathoni") == :out_of_order(code("KB-1/2"), code("KB-1/1"))
 }
 
+test "a door that's level with a painted one goes before it, if it can't go after" {
+  var map = sample_map()
+  put_door(edit map, "Amina", "Market Lane", 30)  // 1 now stands beyond 2.
+  put_door(edit map, "Gathoni", "Market Lane", 22.5)
+  expect numbered(map).summary() == "KB-1/0N Gathoni"
+}
+
 test "a door waits if the painted branches around its own are out of order" {
   var map = sample_map()
   add_lane(edit map, 60)
