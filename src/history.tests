@@ -144,7 +144,7 @@ fn check_approaches(map: PathMap, previous: Register, revision: Revision) {
       and model.stretch(map, now, route, place) is some(distance)
       and last_stretch(map, now, earlier) is some(near)
       and last_stretch(map, now, later) is some(far)
-      and near <= distance < far
+      and near < distance < far
   }
 }
 

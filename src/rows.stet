@@ -14,17 +14,25 @@ pub data Disorder { earlier: Label, later: Label }
 
 pub type Fitting = fitted(Label) | blocked(Disorder)
 
-// A label has to be free, above those of the signs that the walker has passed, and below the rest.
-// A sign is only blocked by one on each side of it, which leave no such label.
+// A new sign goes after those that the walker has passed. It goes after one that's level with it
+// too, unless that would put it out of order with one further on.
+spec fn goes_after(row: Row, distance: Metres, sign: (Metres, Label)) -> Bool {
+  sign.0 < distance
+    or (sign.0 == distance
+      and not any other in row.standing { other.0 > sign.0 and other.1 < sign.1 })
+}
+
+// A label has to be free, above those of the signs that it goes after, and below the rest. A sign
+// is only blocked by one short of it and one beyond it, which leave no label in walking order.
 spec fn suits(row: Row, distance: Metres, fitting: Fitting) -> Bool {
   match fitting {
     :fitted(label) => label > labels.floor
       and not row.taken.has(label)
       and every sign in row.standing {
-        if sign.0 <= distance { sign.1 < label } else { label < sign.1 }
+        if goes_after(row, distance, sign) { sign.1 < label } else { label < sign.1 }
       }
     :blocked(disorder) => disorder.later < disorder.earlier
-      and (any sign in row.standing { sign.0 <= distance and sign.1 == disorder.earlier })
+      and (any sign in row.standing { sign.0 < distance and sign.1 == disorder.earlier })
       and (any sign in row.standing { sign.0 > distance and sign.1 == disorder.later })
   }
 }
