@@ -31,7 +31,8 @@
 - Walks that tie go by the names of their last junction and path. Then one that needs no new sign
   wins, and then the lower code. The order of the lines in the map and the register never matters.
 - A branch gets a sign only when there's a door to reach by it.
-- New signs that are level go in order of their names, after any painted one that's level with them.
+- New signs that are level go in order of their names. They go after a painted one that's level with
+  them, or before it if a lower code stands further on.
 - A sign whose door or junction is no longer on its branch keeps its number, but has no place in the
   walking order.
 - Doors, paths and junctions are known by their names, so a renamed one counts as gone and new.

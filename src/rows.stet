@@ -16,10 +16,9 @@ pub type Fitting = fitted(Label) | blocked(Disorder)
 
 // A new sign goes after those that the walker has passed. It goes after one that's level with it
 // too, unless that would put it out of order with one further on.
-spec fn goes_after(row: Row, distance: Metres, sign: (Metres, Label)) -> Bool {
+spec fn goes_after(standing: [(Metres, Label)], distance: Metres, sign: (Metres, Label)) -> Bool {
   sign.0 < distance
-    or (sign.0 == distance
-      and not any other in row.standing { other.0 > sign.0 and other.1 < sign.1 })
+    or (sign.0 == distance and not any other in standing { other.0 > sign.0 and other.1 < sign.1 })
 }
 
 // A label has to be free, above those of the signs that it goes after, and below the rest. A sign
@@ -29,7 +28,7 @@ spec fn suits(row: Row, distance: Metres, fitting: Fitting) -> Bool {
     :fitted(label) => label > labels.floor
       and not row.taken.has(label)
       and every sign in row.standing {
-        if goes_after(row, distance, sign) { sign.1 < label } else { label < sign.1 }
+        if goes_after(row.standing, distance, sign) { sign.1 < label } else { label < sign.1 }
       }
     :blocked(disorder) => disorder.later < disorder.earlier
       and (any sign in row.standing { sign.0 < distance and sign.1 == disorder.earlier })
@@ -47,16 +46,17 @@ spec fn are_rising(fittings: [Fitting]) -> Bool {
   }
 }
 
-// Returns a fitting for each new sign. One that's level with a standing sign goes after it.
+// Returns a fitting for each new sign.
 pub fn Row.fit(self, distances: [Metres]) -> List<Fitting> {
   require distances.is_sorted()
   claim result.size == distances.size
   claim every at, fitting in result { suits(self, distances[at], fitting) }
   claim are_rising(result)
 
-  standing = @standing.sorted_by(sign => sign.0)
+  standing = @standing.sorted()
   lows = highest_before(standing)
   highs = lowest_after(standing)
+  gap_ends = passing_points(standing, highs)
 
   // Signs that fall in the same gap are fitted together, so that they share its room.
   var fittings = List<Fitting>()
@@ -64,13 +64,13 @@ pub fn Row.fit(self, distances: [Metres]) -> List<Fitting> {
     // The signs so far suit their places, and a standing sign parts them from the next gap's.
     invariant every at, fitting in fittings { suits(self, distances[at], fitting) }
     invariant if 0 < fittings.size < distances.size {
-      any sign in @standing {
-        distances[fittings.size - 1] < sign.0 <= distances[fittings.size]
+      any end in gap_ends {
+        distances[fittings.size - 1] < end <= distances[fittings.size]
       }
     }
 
     rest = distances[fittings.size..]
-    (gap, count) = first_gap(standing, rest)
+    (gap, count) = first_gap(gap_ends, rest)
     run = fit_gap(lows[gap], highs[gap], count, @taken)
     prove every i in 0..count { suits(self, rest[i], run[i]) } by {
       gap_suits(self, standing, gap, lows[gap], highs[gap], rest[i], run[i])
@@ -80,7 +80,7 @@ pub fn Row.fit(self, distances: [Metres]) -> List<Fitting> {
       every j in 0..count { rises(fittings[i], run[j]) }
     } by {
       prove distances[i] <= distances[fittings.size - 1] and rest[0] <= rest[j]
-      sign_between_orders(self, distances[i], fittings[i], rest[j], run[j])
+      sign_between_orders(self, standing, gap_ends, distances[i], fittings[i], rest[j], run[j])
     }
 
     fittings.append(run)
@@ -89,25 +89,37 @@ pub fn Row.fit(self, distances: [Metres]) -> List<Fitting> {
   fittings
 }
 
-// Returns the gap that the first new sign falls in, and how many fall there. Gap 0 is before the
-// first standing sign, gap 1 is after it, and so on.
-fn first_gap(standing: [(Metres, Label)], distances: [Metres]) -> (Size, Size) {
-  proved require every j in 0..standing.size {
-    every i in 0..j { standing[i].0 <= standing[j].0 }
+// Returns the distance from which new signs go after each standing one. That's where it stands, or
+// just beyond if a lower label follows it.
+fn passing_points(signs: [(Metres, Label)], highs: [Label?]) -> List<Metres> {
+  proved require are_sorted(signs), highs.size == signs.size + 1
+  proved require every gap, high in highs { is_lowest_after(signs, gap, high) }
+  claim result.is_sorted() and are_passing_points(signs, result)
+
+  var points = List<Metres>()
+  for at, (distance, label) in signs {
+    is_out_of_order = highs[at + 1] is some(lowest) and lowest < label
+    points.push(if is_out_of_order { distance + Metres.units(1) } else { distance })
   }
 
-  proved require distances.is_sorted(), distances.size > 0
-  claim result.0 <= standing.size and 0 < result.1 <= distances.size
-  claim every at, sign in standing {
-    every distance in distances[..result.1] { (sign.0 <= distance) == (at < result.0) }
+  points
+}
+
+// Returns the gap that the first new sign falls in, and how many fall there. Gap 0 is before the
+// first standing sign, gap 1 is after it, and so on.
+fn first_gap(gap_ends: [Metres], distances: [Metres]) -> (Size, Size) {
+  proved require gap_ends.is_sorted(), distances.is_sorted(), distances.size > 0
+  claim result.0 <= gap_ends.size and 0 < result.1 <= distances.size
+  claim every at, end in gap_ends {
+    every distance in distances[..result.1] { (end <= distance) == (at < result.0) }
   }
 
   claim result.1 == distances.size
-    or (result.0 < standing.size and standing[result.0].0 <= distances[result.1])
+    or (result.0 < gap_ends.size and gap_ends[result.0] <= distances[result.1])
 
-  gap = standing.partition_point(sign => sign.0 <= distances[0])
-  next = standing.get(gap) else return (gap, distances.size)
-  (gap, distances.partition_point(distance => distance < next.0))
+  gap = gap_ends.partition_point(end => end <= distances[0])
+  next = gap_ends.get(gap) else return (gap, distances.size)
+  (gap, distances.partition_point(distance => distance < next))
 }
 
 fn fit_gap(low: Label, high: Label?, count: Size, taken: Set<Label>) -> List<Fitting> {

@@ -25,3 +25,7 @@ expect fitted([(10, "2"), (10, "1"), (20, "3")], [10]) == "2N"
 
 // Painted signs that are out of order only hold up those between them.
 expect fitted([(10, "3"), (20, "1"), (30, "2")], [5, 15, 25, 35]) == "0N 3>1 3>2 4"
+
+// One that's level with such a sign isn't between them, and shares the gap before it.
+expect fitted([(10, "3"), (10, "1"), (20, "2")], [5, 10, 10.01, 20]) == "0N 1N 3>2 4"
+expect fitted([(10, "2"), (10.01, "1")], [5, 10, 10.01]) == "0G 0N 3"

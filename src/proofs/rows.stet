@@ -1,6 +1,20 @@
 // Why fitting each gap by itself keeps a whole row in order.
 part of rows
 
+spec fn are_sorted(signs: [(Metres, Label)]) -> Bool {
+  every j in 0..signs.size {
+    every i in 0..j { signs[i] <= signs[j] }
+  }
+}
+
+spec fn are_passing_points(signs: [(Metres, Label)], points: [Metres]) -> Bool {
+  points.size == signs.size and every at, sign in signs {
+    every distance: Metres {
+      (points[at] <= distance) == goes_after(signs, distance, sign)
+    }
+  }
+}
+
 spec fn is_highest_before(signs: [(Metres, Label)], gap: Int, low: Label) -> Bool {
   0 <= gap <= signs.size
     and low >= labels.floor
@@ -34,15 +48,32 @@ proof fn gap_suits(
 ) {
   require every sign in row.standing { signs.has(sign) }
   require every sign in signs { row.standing.has(sign) }
-  require every at, sign in signs { (sign.0 <= distance) == (at < gap) }
+  require are_sorted(signs)
+  require every at, sign in signs { goes_after(signs, distance, sign) == (at < gap) }
   require is_highest_before(signs, gap, low), is_lowest_after(signs, gap, high)
   require is_within(low, high, row.taken, fitting)
   claim suits(row, distance, fitting)
 }
 
 // Two new signs are in order if a standing one is between them.
-proof fn sign_between_orders(row: Row, near: Metres, first: Fitting, far: Metres, second: Fitting) {
+proof fn sign_between_orders(
+  row: Row,
+  signs: [(Metres, Label)],
+  points: [Metres],
+  near: Metres,
+  first: Fitting,
+  far: Metres,
+  second: Fitting,
+) {
+  require every sign in row.standing { signs.has(sign) }
+  require every sign in signs { row.standing.has(sign) }
   require suits(row, near, first), suits(row, far, second)
-  require any sign in row.standing { near < sign.0 <= far }
+  require are_passing_points(signs, points), any point in points { near < point <= far }
   claim rises(first, second)
+
+  prove every at, sign in signs { (points[at] <= near) == goes_after(row.standing, near, sign) }
+  prove every at, sign in signs { (points[at] <= far) == goes_after(row.standing, far, sign) }
+  prove any sign in row.standing {
+    not goes_after(row.standing, near, sign) and goes_after(row.standing, far, sign)
+  }
 }
