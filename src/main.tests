@@ -95,6 +95,15 @@ test "a retired code stays retired from one file to the next" with scenarios {
   })
 }
 
+test "a retired branch isn't issued again when only its door's row is left" with scenarios {
+  with_tool(() => {
+    rows = register_text.replace("KB-1-2,active,,Clinic Path,clinic,up\n", "")
+    write_file("damaged", rows.replace("KB-1-2/1,active", "KB-1-2/1,retired"))
+    expect run_command("update map damaged -o new")
+      == failure(1, "the register: KB-1-2/1 is on KB-1-2, which isn't in the register")
+  })
+}
+
 test "another file is never replaced" with scenarios {
   with_tool(() => {
     expect run_command(each("update grown old -o old", "start grown -o old"))
