@@ -23,7 +23,12 @@ pub type Register { pub readonly entries: Map<Code, Entry>, pub readonly coded_d
   // A door's code stands for a door, and a branch's for a branch.
   claim every code, entry in @entries { code.kind == entry.place.kind() }
 
-  // No active code leads past a sign that's retired or was never issued.
+  // Every branch that a code names is listed too, so it can't be issued a second time.
+  claim every code, _ in @entries {
+    if code.route.last_branch() is some(branch) { @entries.has(branch) }
+  }
+
+  // No active code leads past a sign that's retired.
   claim every code, entry in @entries {
     entry.status == :retired or is_on_active_branch(@entries, code)
   }
