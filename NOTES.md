@@ -40,5 +40,6 @@
 - An approval is refused, and nothing is saved, if the code is unknown, if it's a branch that active
   codes still use, or if its door is on the map and can't get a new code. Approving a code that's
   already retired does nothing.
-- Unknown fields in the map and extra columns in the register are refused. So is an empty file.
+- Unknown fields in the map and extra columns in the register are refused. So is an empty file, and
+  a register that has a code, even a retired one, but no row for its branch.
 - A run may be repeated with the same `--out` if it gives the same register.

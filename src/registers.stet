@@ -160,7 +160,14 @@ fn Register.of(take entries: Map<Code, Entry>) -> Register {
       }
     }
 
-    if entry.status == :retired { continue }
+    if entry.status == :retired {
+      if code.route.last_branch() is some(branch) and not entries.has(branch) {
+        fail BadRegister { message: "{code} is on {branch}, which isn't in the register" }
+      }
+
+      continue
+    }
+
     if not is_on_active_branch(entries, code) and code.route.last_branch() is some(branch) {
       fail BadRegister { message: "{code} is on {branch}, which isn't an active branch" }
     }
