@@ -106,7 +106,9 @@ fn print_directions(map_file: Path, register_file: Path, code: Code) {
     }
   }
 
-  for step in steps { Console.print(step) }
+  io.write_stdout(steps.join("\n") + "\n") catch e {
+    fail Failure { cause: :file_error, message: "the directions were lost: {e}" }
+  }
 }
 
 fn write_register(map_file: Path, previous: Register, approved: [Code], out: Path) {
