@@ -1,13 +1,30 @@
 # Notes
 
 ## Open questions about the spec
+- **Should a new door wait while a painted one near it is off its path?** That's so when a door is
+  left off the map, or a path is split to close a part. The register has no positions, so the old
+  sign keeps its number but has no place in the walking order, and the new door doesn't wait. If the
+  old one comes back, the two may be out of order, against rule 3. In the sample, leave out Baraka
+  and add a door at 15 m: Market Lane then reads 1, 3, 2. Waiting would prevent that, but could leave
+  a door with no code for as long as the closure lasts. The same goes for branches.
+- **Can a door or a path be renamed?** Today the old name counts as gone and the other as new, even
+  if they differ by a space. So a renamed door gets a second code with no approval, and its painted
+  one is listed as misleading. To avoid that, rename it in the register too, before the update. The
+  alternative is to give doors and paths ids, or to ask for approval.
+- **Must the program notice a stale register, or one that has lost rows?** It takes the file on trust
+  as long as it's consistent, and then gives out the missing codes again, retired or not. Noticing
+  would take a checksum or a record outside the file, and the old reader allows no extra row or column.
+- **Is walking order for a whole path, or for each approach?** Today it's for each. After a detour, a
+  path can have KB-1-1/1, RW-1-1/1 and KB-1-1/2 in a row. The alternative is to repaint it.
 - **Which codes are painted?** The spec doesn't say how the program would know. Every code that's in
   use in the previous register is treated as painted.
 - **Is a code retired when its door leaves the map?** Only with approval, since the door may have
   been left out by mistake. Until then its sign is listed as misleading.
 - **What if a new door stands between painted codes that are out of walking order,** as after a
   door was moved? No code can then sort in order, so the door waits for one, and the report names
-  the two painted codes. The mapper can approve changing either.
+  two painted codes. The mapper can approve changing them, and may have to change others too.
+- **Should a door take a longer way if its branch's sign is held up like that?** Today it waits, even
+  if its path has another open approach, since a code is for good and the wait can be ended.
 - **What is a sign?** Both a door's code and the number of a branch at its junction. The rules
   below hold for both.
 
@@ -33,9 +50,7 @@
 - A branch gets a sign only when there's a door to reach by it.
 - New signs that are level go in order of their names. They go after a painted one that's level with
   them, or before it if a lower code stands further on.
-- A sign whose door or junction is no longer on its branch keeps its number, but has no place in the
-  walking order.
-- Doors, paths and junctions are known by their names, so a renamed one counts as gone and new.
+- Junctions are known by their names too, so a renamed one counts as gone and new.
 - A misleading sign works again, with the same code, when its path reopens.
 - An approval is refused, and nothing is saved, if the code is unknown, if it's a branch that active
   codes still use, or if its door is on the map and can't get a new code. Approving a code that's

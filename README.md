@@ -42,13 +42,16 @@ Always update from the newest register, since it's the only record of what's pai
 
 The exit code is 0 on success, even if signs mislead or doors wait. It's 1 for a mistake in the map,
 the register or an approval, or a code with no directions, 2 for a wrong command line or a file that
-can't be read or written, and 3 if the old reader objects.
+can't be read or written, and 3 if the old reader objects. It's 101 if the program fails one of its
+own checks, or Python crashes.
 
 ## The files
 **The map** is JSON, as in [sample/map.json](sample/map.json).
 - `paths` gives each path's `junctions`, in metres from one of its ends, to two decimal places.
   Paths meet where they share a junction's name. `"closed": true` closes a whole path, so split a
-  path to close a part of it, or to map a ring.
+  path to close a part of it, or to map a ring. Keep the name for the part where its painted branch
+  begins. New signs there aren't ordered against those beyond the split, so check them before you
+  paint (see NOTES.md).
 - `entrances` puts each entrance at a junction. Its name is a capital, and then capitals or digits.
 - `doors` puts each door `at` a position on a `path`.
 
@@ -64,14 +67,15 @@ room for another door.
 **Proved,** for any map, register and approvals:
 - An update keeps every code that it read, for the same door or branch. It retires just those that
   the mapper approved, and a retired one stays retired, so it's never reused.
-- No door has two active codes, and no active code leads past a retired sign.
+- No door has two active codes, and no active code leads past a retired sign. Every branch that a code
+  names is in the register, so none is issued a second time.
 - The signs found to be misleading are exactly the active ones that a walker can't follow, along open
   paths and past active signs, to their door or branch.
 - An approval is only refused if its code is unknown, is a branch that an unapproved code still uses,
   or belongs to a door that's on the map. That such a door couldn't get a new code is only tested.
 - Given the signs that stand along a branch, the labels fitted among them are free and in walking
-  order. A sign is only held up by two on either side of it that are out of order. Gathering those
-  signs and choosing the branch aren't proved, so the result is checked, as below.
+  order. A sign is only held up by one short of it and one beyond it that are out of order. Gathering
+  those signs and choosing the branch aren't proved, so the result is checked, as below.
 - Only a register that the old reader has checked is saved. The save refuses a file that holds
   anything else, and the report only comes after it.
 
@@ -79,7 +83,8 @@ room for another door.
 save. That a run passes them is only tested. One that doesn't saves nothing, and exits with 101, or
 with 3 if it's the old reader that objects.
 - Every new code can be followed along open paths and past active signs.
-- Every new code sorts in walking order with the active signs of its kind on its branch.
+- Every new code sorts in walking order with the active signs of its kind on its branch. That leaves
+  out a sign whose door or junction the map no longer has on that branch.
 - Every door on the map has a code or is listed as waiting, and one that had a code still has one.
 - The text that's saved reads back as the same register, so the next update starts from it.
 - The old reader reads that text with the same map. It finds the same codes, takes the same ones to
@@ -87,9 +92,10 @@ with 3 if it's the old reader that objects.
 
 **Only tested:**
 - That the map and the register are read as their text means. The proofs start from what was read,
-  and can't tell whether the register is the newest.
-- The choice of approaches, and that a door only waits when it has to. Random histories and random
-  registers of small maps are compared with a plain model, and first registers with the old writer's.
+  and can't tell whether the register is the newest or has all its rows, or that a door was renamed.
+- The choice of approaches, and that a door only waits if no open route reaches it or no code fits on
+  its path's approach. Random histories and random registers of small maps are compared with a plain
+  model, and first registers with the old writer's.
 - The printed report, whose four lists are checked on those random maps too.
 - That a save is all or nothing, even in a power cut or beside another run.
 - The Python module, and the directions that it gives.
