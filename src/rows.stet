@@ -79,7 +79,6 @@ pub fn Row.fit(self, distances: [Metres]) -> List<Fitting> {
     prove every i in 0..fittings.size {
       every j in 0..count { rises(fittings[i], run[j]) }
     } by {
-      prove distances[i] <= distances[fittings.size - 1] and rest[0] <= rest[j]
       sign_between_orders(self, standing, gap_ends, distances[i], fittings[i], rest[j], run[j])
     }
 
