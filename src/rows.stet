@@ -17,8 +17,11 @@ pub type Fitting = fitted(Label) | blocked(Disorder)
 // A new sign goes after those that the walker has passed. It goes after one that's level with it
 // too, unless that would put it out of order with one further on.
 spec fn goes_after(standing: [(Metres, Label)], distance: Metres, sign: (Metres, Label)) -> Bool {
-  sign.0 < distance
-    or (sign.0 == distance and not any other in standing { other.0 > sign.0 and other.1 < sign.1 })
+  sign.0 < distance or (sign.0 == distance and not has_lower_beyond(standing, sign))
+}
+
+spec fn has_lower_beyond(standing: [(Metres, Label)], sign: (Metres, Label)) -> Bool {
+  any other in standing { other.0 > sign.0 and other.1 < sign.1 }
 }
 
 // A label has to be free, above those of the signs that it goes after, and below the rest. A sign
@@ -97,7 +100,14 @@ fn passing_points(signs: [(Metres, Label)], highs: [Label?]) -> List<Metres> {
 
   var points = List<Metres>()
   for at, (distance, label) in signs {
+    invariant points.size == at and every i, point in points {
+      point == signs[i].0 + if has_lower_beyond(signs, signs[i]) { Metres.units(1) } else { 0 }
+    }
+
     is_out_of_order = highs[at + 1] is some(lowest) and lowest < label
+
+    // Level signs are sorted by label, so a lower one that follows must stand further on.
+    prove is_out_of_order == has_lower_beyond(signs, signs[at])
     points.push(if is_out_of_order { distance + Metres.units(1) } else { distance })
   }
 
