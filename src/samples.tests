@@ -1,6 +1,6 @@
 // The sample neighborhood, which other tests change to suit them.
 import ./codes { Code }
-import ./maps { Door, Name, PathMap, Position }
+import ./maps { Door, Footpath, Name, PathMap, Position }
 import ./registers { Register }
 
 pub const map_text: Str = embed "../sample/map.json"
@@ -15,6 +15,11 @@ pub fn sample_register() -> Register { Register.read(register_text) }
 pub fn close(edit map: PathMap, path: Str) {
   edit found = map.paths.get(path) else panic("{path} is a path")
   found.closed = true
+}
+
+// Adds an open path, or replaces one.
+pub fn put_path(edit map: PathMap, path: Str, junctions: [(Name, Position)]) {
+  map.paths[Name(path)] = Footpath { junctions: Map.of_pairs(junctions) }
 }
 
 // Adds a door, or moves it.
