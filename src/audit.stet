@@ -40,6 +40,53 @@ pub spec fn new_codes_sort_as_walked(map: PathMap, previous: Register, now: Regi
   }
 }
 
+// A sign that's off its branch today is still on the wall. Whatever map brings it back, it's in
+// order with every new code.
+pub spec fn new_codes_sort_with_returning_signs(
+  map: PathMap,
+  previous: Register,
+  now: Register,
+) -> Bool {
+  every later: PathMap {
+    every back, _ in previous.entries {
+      every code, _ in now.entries {
+        if not previous.entries.has(code) and comes_back(map, later, previous, now, back) {
+          sort_as_walked(later, now, code, back)
+        }
+      }
+    }
+  }
+}
+
+// The register has no positions, so where the sign was is taken to be anywhere that's in order with
+// the painted signs that stayed. The later map keeps the rest of its row in today's order.
+spec fn comes_back(
+  map: PathMap,
+  later: PathMap,
+  previous: Register,
+  now: Register,
+  back: Code,
+) -> Bool {
+  not walks.is_placed(map, now, back) and every a, _ in now.entries {
+    if share_a_row(a, back) and walks.is_placed(map, now, a) {
+      walks.is_placed(later, now, a)
+        and (not previous.entries.has(a) or sort_as_walked(later, now, a, back))
+        and every b, _ in now.entries {
+          if walks.is_placed(map, now, b) {
+            walks.comes_before(later, now, a, b) == walks.comes_before(map, now, a, b)
+          }
+        }
+    }
+  }
+}
+
+spec fn share_a_row(a: Code, b: Code) -> Bool { a.route == b.route and a.kind == b.kind }
+
+spec fn sort_as_walked(map: PathMap, register: Register, a: Code, b: Code) -> Bool {
+  (not walks.comes_before(map, register, a, b) or a.label < b.label)
+    and (not walks.comes_before(map, register, b, a) or b.label < a.label)
+}
+
 pub fn new_codes_are_in_order(map: PathMap, previous: Register, now: Register) -> Bool {
   claim if result { new_codes_sort_as_walked(map, previous, now) }
 

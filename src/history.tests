@@ -236,6 +236,45 @@ test "the rules hold through years of changes" (seed: u64) {
   }
 }
 
+// Leaves out some doors and junctions, as a slip or a split would, and closes some paths.
+fn any_survey(edit rng: Rng, ground: PathMap) -> PathMap {
+  var map = copy ground
+  map.doors.retain((_, _) => rng.below(5) > 0)
+  for name, path in ground.paths {
+    var junctions = copy path.junctions
+    junctions.retain((junction, _) => ground.entrances.values().has(junction) or rng.below(5) > 0)
+    map.paths[name] = Footpath { junctions, closed: rng.below(10) == 0 }
+  }
+
+  map
+}
+
+test "if nothing moves, the signs on the ground stay in order whatever the maps leave out" (
+  seed: u64,
+) {
+  var rng = random.new(seed)
+  var ground = any_map(edit rng), register = Register.empty()
+  for _ in 0..8 {
+    map = any_survey(edit rng, ground)
+    revision = checked_revision(map, register, any_approvals(edit rng, register))
+      else checked_revision(map, register, [])
+      else panic("with no approvals, there's nothing to refuse")
+
+    register = revision.register
+    for a, _ in register.entries {
+      for b, _ in register.entries {
+        if is_before(ground, register, a, b) { expect a.label < b.label }
+      }
+    }
+
+    add_path(edit rng, edit ground)
+    for _ in 0..4 {
+      door = Door { path: any_path(edit rng, ground), at: any_position(edit rng) }
+      ground.doors["n{ground.doors.size}"] = door
+    }
+  }
+}
+
 // Paints signs along random walks, with random numbers. A history seldom gives a path rival
 // approaches, or puts its signs out of order, and this usually does.
 fn any_register(edit rng: Rng, map: PathMap) -> Register {

@@ -61,6 +61,10 @@ pub fn revise(map: PathMap, previous: Register, approved: [Code]) -> Revision {
   }
 
   claim if succeeds {
+    audit.new_codes_sort_with_returning_signs(map, previous, result.register)
+  }
+
+  claim if succeeds {
     audit.lists_waiting_doors(map, result.register, result.waiting)
   }
 

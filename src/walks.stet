@@ -46,6 +46,15 @@ pub spec fn comes_before(map: PathMap, register: Register, a: Code, b: Code) -> 
     and is_ahead(taken, near, far)
 }
 
+// The sign is active, and the map has its door or junction on its branch. Those at an entrance are
+// all level, so they need no position.
+pub spec fn is_placed(map: PathMap, register: Register, code: Code) -> Bool {
+  Entry { place, status: :active } = register.entries.get(code) else return false
+  last = code.route.last_branch() else return true
+  Entry { place: :branch(taken), .. } = register.entries.get(last) else return false
+  passes(map, taken, place)
+}
+
 spec fn passes(map: PathMap, branch: Branch, place: Place) -> Bool {
   position_on(map, branch.path, :branch(branch)) is some(start)
     and position_on(map, branch.path, place) is some(at)
