@@ -1,12 +1,6 @@
 # Notes
 
 ## Open questions about the spec
-- **Should a new door wait while a painted one near it is off its path?** That's so when a door is
-  left off the map, or a path is split to close a part. The register has no positions, so the old
-  sign keeps its number but has no place in the walking order, and the new door doesn't wait. If the
-  old one comes back, the two may be out of order, against rule 3. In the sample, leave out Baraka
-  and add a door at 15 m: Market Lane then reads 1, 3, 2. Waiting would prevent that, but could leave
-  a door with no code for as long as the closure lasts. The same goes for branches.
 - **Can a door or a path be renamed?** Today the old name counts as gone and the other as new, even
   if they differ by a space. So a renamed door gets a second code with no approval, and its painted
   one is listed as misleading. To avoid that, rename it in the register too, before the update. The
@@ -31,12 +25,15 @@
 ## Rules that must always hold
 1. A painted code never changes without the mapper's approval.
 2. A retired code is never reused.
-3. New codes sort in walking order along their path.
+3. A new code sorts in walking order with every painted sign on its branch, even one that's off the
+   map for now and comes back where it was.
 4. Every newly issued code describes a route along paths that are open.
 5. Every sign that a closed path makes misleading is listed, and no sign that still works.
 6. No door on the map loses its code without getting another, and every door left waiting is listed.
 7. A register is saved whole, only after the old reader has checked it, and never over another.
 8. A door has at most one active code, and no active code leads past a retired sign.
+9. A door waits only if no open route reaches it, or a sign that it needs falls between codes that
+   are out of order or next to an unplaced one.
 
 ## Other rules
 - A path's new doors all count from one junction. One that's entered in the middle has a branch each
@@ -50,6 +47,12 @@
 - A branch gets a sign only when there's a door to reach by it.
 - New signs that are level go in order of their names. They go after a painted one that's level with
   them, or before it if a lower code stands further on.
+- An active sign is *unplaced* if the map no longer has its door or junction on the sign's branch.
+  A new sign has to sort after some of the placed, painted signs of its kind, and before the rest. It
+  waits if an unplaced sign's code sorts there too, and the lowest such code is named.
+- Branches that leave straight from an entrance are all level, so they never wait for an unplaced one.
+- If a branch's sign waits, so does every door that needs it, with the same reason.
+- A retired sign holds nothing up, even in the run that retires it.
 - Junctions are known by their names too, so a renamed one counts as gone and new.
 - A misleading sign works again, with the same code, when its path reopens.
 - An approval is refused, and nothing is saved, if the code is unknown, if it's a branch that active

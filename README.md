@@ -45,13 +45,22 @@ the register or an approval, or a code with no directions, 2 for a wrong command
 can't be read or written, and 3 if the old reader objects. It's 101 if the program fails one of its
 own checks, or Python crashes.
 
+## When a door waits
+A door waits for its code if no open route reaches it, or if its sign, or that of a new branch on the
+way, would fall between codes that are out of order. It also waits next to an *unplaced* sign, whose
+door or junction the map no longer has on that branch, since their order can't be known:
+
+    Juma: its sign would fall next to KB-1/2, which the map no longer has on that branch
+
+That wait ends when you put the place back on the map, or approve retiring its code. A branch can
+only be retired along with the codes on it. An approval is refused if its own door would have to wait.
+
 ## The files
 **The map** is JSON, as in [sample/map.json](sample/map.json).
 - `paths` gives each path's `junctions`, in metres from one of its ends, to two decimal places.
   Paths meet where they share a junction's name. `"closed": true` closes a whole path, so split a
   path to close a part of it, or to map a ring. Keep the name for the part where its painted branch
-  begins. New signs there aren't ordered against those beyond the split, so check them before you
-  paint (see NOTES.md).
+  begins. The signs beyond the split are then unplaced, so new ones next to them wait.
 - `entrances` puts each entrance at a junction. Its name is a capital, and then capitals or digits.
 - `doors` puts each door `at` a position on a `path`.
 

@@ -114,6 +114,8 @@ fn check_doors(map: PathMap, previous: Register, revision: Revision) {
       :no_open_route => expect not reached.has(door.path)
       :out_of_order(earlier, later) =>
         expect is_before(map, revision.register, earlier, later) and later.label < earlier.label
+      :next_to_unplaced(code) =>
+        expect revision.register.is_active(code) and last_stretch(map, previous, code) is none
     }
   }
 }
@@ -132,6 +134,15 @@ fn check_approaches(map: PathMap, previous: Register, revision: Revision) {
     }
 
     branches = model.branches_toward(map, walk, door.path, door.at)
+
+    // Only the first sign that's missing can have painted ones around it.
+    (painted_route, unpainted) = model.follow_signs(previous, walk.entrance, branches)
+    first_new = if unpainted is some(branch) { Place.branch(branch) } else { Place.door(name) }
+    if model.unplaced_in_gap(map, previous, painted_route, first_new) is some(unplaced) {
+      expect revision.waiting.get(name) == :next_to_unplaced(unplaced)
+      continue
+    }
+
     (route, unsigned) = model.follow_signs(now, walk.entrance, branches)
     if coded.get(name) is some(code) {
       expect code.route == route and unsigned is none

@@ -37,6 +37,27 @@ pub fn last_stretch(map: PathMap, register: Register, code: Code) -> Metres? {
   stretch(map, register, code.route, register.entry(code).place)
 }
 
+// Returns the lowest unplaced sign that sorts where a new sign for this place would have to.
+pub fn unplaced_in_gap(map: PathMap, register: Register, route: Route, place: Place) -> Code? {
+  if route.turns.is_empty() { return none }
+  distance = stretch(map, register, route, place) else panic("the route passes the place")
+  painted = register.sorted_codes()
+    .filter(code => code.route == route and code.kind == place.kind() and register.is_active(code))
+  placed = painted.filter_map(code => (try last_stretch(map, register, code), code.label))
+  for code in painted {
+    if last_stretch(map, register, code) is not none { continue }
+    is_in_gap = placed.all(((at, label)) => {
+      is_passed = at < distance
+        or (at == distance and not placed.any(other => other.0 > at and other.1 < label))
+      is_passed == (label < code.label)
+    })
+
+    if is_in_gap { return code }
+  }
+
+  none
+}
+
 pub fn can_walk(map: PathMap, register: Register, code: Code) -> Bool {
   if not register.is_active(code) { return false }
   if register.entry(code).place is :branch(branch) {

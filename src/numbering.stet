@@ -7,7 +7,10 @@ import ./rows { Row }
 import ./walks { Fault }
 
 // Why a door has to wait for its code.
-pub type Obstacle = no_open_route | out_of_order(earlier: Code, later: Code)
+pub type Obstacle =
+  | no_open_route
+  | out_of_order(earlier: Code, later: Code)
+  | next_to_unplaced(Code)
 
 pub data Numbering { issued: List<(Code, Place)> = [], waiting: Map<Name, Obstacle> = Map() }
 
@@ -98,6 +101,7 @@ fn fit_row(
         label: disorder.later,
       })
     )
+    :next_to_unplaced(label) => Outcome.held_up(:next_to_unplaced(Code { route, kind, label }))
   })
 }
 
@@ -123,9 +127,13 @@ fn rows_of(map: PathMap, register: Register) -> Map<(Route, Kind), Row> {
   for code, entry in register.entries {
     edit row = rows.get_or_insert((code.route, code.kind), Row {})
     row.taken.add(code.label)
-    if entry.status == :active
-        and walks.distance_to(map, register, code.route, entry.place) is some(distance) {
+    if entry.status == :retired { continue }
+    if walks.distance_to(map, register, code.route, entry.place) is some(distance) {
       row.standing.push((distance, code.label))
+    } else if not code.route.turns.is_empty() {
+      // Branches from an entrance are all level, so one that comes back there can't be out of
+      // order.
+      row.unplaced.push(code.label)
     }
   }
 

@@ -1,5 +1,5 @@
 import ./maps { Footpath }
-import ./samples { close, code, put_door, register_text, sample_map, sample_register }
+import ./samples { close, code, put_door, put_path, register_text, sample_map, sample_register }
 
 fn numbered(map: PathMap, register: Register = sample_register()) -> Numbering {
   number(map, register, walks.misleading_signs(map, register))
@@ -71,6 +71,26 @@ test "a door that's level with a painted one goes before it, if it can't go afte
   put_door(edit map, "Amina", "Market Lane", 30)  // 1 now stands beyond 2.
   put_door(edit map, "Gathoni", "Market Lane", 22.5)
   expect numbered(map).summary() == "KB-1/0N Gathoni"
+}
+
+test "a sign is unplaced if its door is on another path, or behind the branch's junction" {
+  var map = sample_map()
+  put_door(edit map, "Esther", each("Pump Alley", "River Walk"), 150)
+  put_door(edit map, "Gathoni", "River Walk", 100)
+  expect numbered(map).waiting == Map.of_pairs([("Gathoni", :next_to_unplaced(code("RW-1/1")))])
+}
+
+test "every door beyond a branch that waits for an unplaced one waits, and takes no longer way" {
+  var map = sample_map()
+  put_path(edit map, "Market Lane", [("bus stop", 0), ("pump", 40), ("well", 60)])
+  put_path(edit map, "Well Way", [("well", 0), ("school", 10), ("mango tree", 500)])
+  put_path(edit map, "School Path", [("school", 0)])
+  put_door(edit map, "Gathoni", "Well Way", 5)
+  put_door(edit map, "Hamisi", "School Path", 5)
+  expect numbered(map).summary() == ""
+  for door in ["Gathoni", "Hamisi"] {
+    expect numbered(map).waiting.get(door) == :next_to_unplaced(code("KB-1-2"))
+  }
 }
 
 test "a door waits if the painted branches around its own are out of order" {

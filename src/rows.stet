@@ -6,13 +6,14 @@ import ./maps { Metres }
 
 pub data Row {
   standing: List<(Metres, Label)> = [],  // Active signs that the route passes, and how far along
+  unplaced: List<Label> = [],            // Active signs that the map no longer has on the route
   taken: Set<Label> = Set(),             // Every label that was ever issued here
 }
 
 // `earlier` stands before `later` but has the higher label, so nothing sorts between them.
 pub data Disorder { earlier: Label, later: Label }
 
-pub type Fitting = fitted(Label) | blocked(Disorder)
+pub type Fitting = fitted(Label) | blocked(Disorder) | next_to_unplaced(Label)
 
 // A new sign goes after those that the walker has passed. It goes after one that's level with it
 // too, unless that would put it out of order with one further on.
@@ -24,15 +25,24 @@ spec fn has_lower_beyond(standing: [(Metres, Label)], sign: (Metres, Label)) -> 
   any other in standing { other.0 > sign.0 and other.1 < sign.1 }
 }
 
-// A label has to be free, above those of the signs that it goes after, and below the rest. A sign
-// is only blocked by one short of it and one beyond it, which leave no label in walking order.
+// The label is above those of the signs that a new one goes after, and below the rest.
+spec fn is_in_gap(row: Row, distance: Metres, label: Label) -> Bool {
+  label > labels.floor and every sign in row.standing {
+    if goes_after(row.standing, distance, sign) { sign.1 < label } else { label < sign.1 }
+  }
+}
+
+// A label has to be free and in its gap. If unplaced signs are in that gap, the new one could stand
+// on either side of them, so it waits for the lowest. Otherwise it's only blocked by a sign short
+// of it and one beyond it, which leave no label in walking order.
 spec fn suits(row: Row, distance: Metres, fitting: Fitting) -> Bool {
   match fitting {
-    :fitted(label) => label > labels.floor
+    :fitted(label) => is_in_gap(row, distance, label)
       and not row.taken.has(label)
-      and every sign in row.standing {
-        if goes_after(row.standing, distance, sign) { sign.1 < label } else { label < sign.1 }
-      }
+      and every other in row.unplaced { not is_in_gap(row, distance, other) }
+    :next_to_unplaced(label) => is_in_gap(row, distance, label)
+      and row.unplaced.has(label)
+      and every other in row.unplaced { label <= other or not is_in_gap(row, distance, other) }
     :blocked(disorder) => disorder.later < disorder.earlier
       and (any sign in row.standing { sign.0 < distance and sign.1 == disorder.earlier })
       and (any sign in row.standing { sign.0 > distance and sign.1 == disorder.later })
@@ -56,6 +66,9 @@ pub fn Row.fit(self, distances: [Metres]) -> List<Fitting> {
   claim every at, fitting in result { suits(self, distances[at], fitting) }
   claim are_rising(result)
 
+  unplaced = @unplaced.sorted()
+  prove unplaced.is_sorted()
+
   standing = @standing.sorted()
   lows = highest_before(standing)
   highs = lowest_after(standing)
@@ -74,9 +87,9 @@ pub fn Row.fit(self, distances: [Metres]) -> List<Fitting> {
 
     rest = distances[fittings.size..]
     (gap, count) = first_gap(gap_ends, rest)
-    run = fit_gap(lows[gap], highs[gap], count, @taken)
+    run = fit_gap(lows[gap], highs[gap], count, @taken, unplaced)
     prove every i in 0..count { suits(self, rest[i], run[i]) } by {
-      gap_suits(self, standing, gap, lows[gap], highs[gap], rest[i], run[i])
+      gap_suits(self, standing, unplaced, gap, lows[gap], highs[gap], rest[i], run[i])
     }
 
     prove every i in 0..fittings.size {
@@ -131,12 +144,24 @@ fn first_gap(gap_ends: [Metres], distances: [Metres]) -> (Size, Size) {
   (gap, distances.partition_point(distance => distance < next))
 }
 
-fn fit_gap(low: Label, high: Label?, count: Size, taken: Set<Label>) -> List<Fitting> {
+fn fit_gap(
+  low: Label,
+  high: Label?,
+  count: Size,
+  taken: Set<Label>,
+  unplaced: [Label],
+) -> List<Fitting> {
+  proved require unplaced.is_sorted()
   claim result.size == count and are_rising(result)
-  claim every fitting in result { is_within(low, high, taken, fitting) }
+  claim every fitting in result { is_within(low, high, taken, unplaced, fitting) }
 
   if high is some(later) and later < low {
     return List.filled(count, Fitting.blocked(Disorder { earlier: low, later }))
+  }
+
+  next_unplaced = unplaced.get(unplaced.partition_point(label => label <= low))
+  if next_unplaced is some(label) and labels.is_below(label, high) {
+    return List.filled(count, Fitting.next_to_unplaced(label))
   }
 
   labels.fit(low, high, count, taken).map(label => Fitting.fitted(label))

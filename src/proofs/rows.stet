@@ -29,9 +29,24 @@ spec fn is_lowest_after(signs: [(Metres, Label)], gap: Int, high: Label?) -> Boo
     and any at in gap..signs.size { signs[at].1 == limit }
 }
 
-spec fn is_within(low: Label, high: Label?, taken: Set<Label>, fitting: Fitting) -> Bool {
+spec fn is_between(low: Label, high: Label?, label: Label) -> Bool {
+  low < label and labels.is_below(label, high)
+}
+
+spec fn is_within(
+  low: Label,
+  high: Label?,
+  taken: Set<Label>,
+  unplaced: [Label],
+  fitting: Fitting,
+) -> Bool {
   match fitting {
-    :fitted(label) => low < label and labels.is_below(label, high) and not taken.has(label)
+    :fitted(label) => is_between(low, high, label)
+      and not taken.has(label)
+      and every other in unplaced { not is_between(low, high, other) }
+    :next_to_unplaced(label) => is_between(low, high, label)
+      and unplaced.has(label)
+      and every other in unplaced { label <= other or not is_between(low, high, other) }
     :blocked(disorder) =>
       disorder.earlier == low and high == disorder.later and disorder.later < low
   }
@@ -40,6 +55,7 @@ spec fn is_within(low: Label, high: Label?, taken: Set<Label>, fitting: Fitting)
 proof fn gap_suits(
   row: Row,
   signs: [(Metres, Label)],
+  unplaced: [Label],
   gap: Int,
   low: Label,
   high: Label?,
@@ -48,10 +64,12 @@ proof fn gap_suits(
 ) {
   require every sign in row.standing { signs.has(sign) }
   require every sign in signs { row.standing.has(sign) }
+  require every label in row.unplaced { unplaced.has(label) }
+  require every label in unplaced { row.unplaced.has(label) }
   require are_sorted(signs)
   require every at, sign in signs { goes_after(signs, distance, sign) == (at < gap) }
   require is_highest_before(signs, gap, low), is_lowest_after(signs, gap, high)
-  require is_within(low, high, row.taken, fitting)
+  require is_within(low, high, row.taken, unplaced, fitting)
   claim suits(row, distance, fitting)
 }
 
@@ -70,6 +88,10 @@ proof fn sign_between_orders(
   require suits(row, near, first), suits(row, far, second)
   require are_passing_points(signs, points), any point in points { near < point <= far }
   claim rises(first, second)
+
+  prove every sign in signs {
+    has_lower_beyond(signs, sign) == has_lower_beyond(row.standing, sign)
+  }
 
   prove every at, sign in signs { (points[at] <= near) == goes_after(row.standing, near, sign) }
   prove every at, sign in signs { (points[at] <= far) == goes_after(row.standing, far, sign) }
