@@ -82,9 +82,10 @@ room for another door.
   paths and past active signs, to their door or branch.
 - An approval is only refused if its code is unknown, is a branch that an unapproved code still uses,
   or belongs to a door that's on the map. That such a door couldn't get a new code is only tested.
-- Given the signs that stand along a branch, the labels fitted among them are free and in walking
-  order. A sign is only held up by one short of it and one beyond it that are out of order. Gathering
-  those signs and choosing the branch aren't proved, so the result is checked, as below.
+- Given the signs along a branch, the labels fitted among them are free, in walking order, and never
+  in a gap that holds an unplaced sign. A sign is only held up by the lowest unplaced one in its gap,
+  or by one short of it and one beyond it that are out of order. Gathering those signs and choosing
+  the branch aren't proved, so the result is checked, as below.
 - Only a register that the old reader has checked is saved. The save refuses a file that holds
   anything else, and the report only comes after it.
 
@@ -92,8 +93,9 @@ room for another door.
 save. That a run passes them is only tested. One that doesn't saves nothing, and exits with 101, or
 with 3 if it's the old reader that objects.
 - Every new code can be followed along open paths and past active signs.
-- Every new code sorts in walking order with the active signs of its kind on its branch. That leaves
-  out a sign whose door or junction the map no longer has on that branch.
+- Every new code sorts in walking order with the active signs of its kind on its branch. It will do
+  so with an unplaced one too, if that comes back in order with the painted signs that stayed, and
+  the others keep their order.
 - Every door on the map has a code or is listed as waiting, and one that had a code still has one.
 - The text that's saved reads back as the same register, so the next update starts from it.
 - The old reader reads that text with the same map. It finds the same codes, takes the same ones to
@@ -102,9 +104,9 @@ with 3 if it's the old reader that objects.
 **Only tested:**
 - That the map and the register are read as their text means. The proofs start from what was read,
   and can't tell whether the register is the newest or has all its rows, or that a door was renamed.
-- The choice of approaches, and that a door only waits if no open route reaches it or no code fits on
-  its path's approach. Random histories and random registers of small maps are compared with a plain
-  model, and first registers with the old writer's.
+- The choice of approaches, and that a door only waits for one of the reasons above. Random histories
+  and random registers of small maps are compared with a plain model, and first registers with the
+  old writer's.
 - The printed report, whose four lists are checked on those random maps too.
 - That a save is all or nothing, even in a power cut or beside another run.
 - The Python module, and the directions that it gives.

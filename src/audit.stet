@@ -1,5 +1,7 @@
 // Checks a finished register against the rules, with no help from the code that chose its new
 // codes.
+part proofs/audit
+
 import ./codes { Code, Kind, Route }
 import ./labels { Label }
 import ./maps { Metres, Name, PathMap }
@@ -50,7 +52,9 @@ pub spec fn new_codes_sort_with_returning_signs(
   every later: PathMap {
     every back, _ in previous.entries {
       every code, _ in now.entries {
-        if not previous.entries.has(code) and comes_back(map, later, previous, now, back) {
+        if not previous.entries.has(code)
+            and walks.is_placed(map, now, code)
+            and comes_back(map, later, previous, now, back) {
           sort_as_walked(later, now, code, back)
         }
       }
@@ -89,8 +93,9 @@ spec fn sort_as_walked(map: PathMap, register: Register, a: Code, b: Code) -> Bo
 
 pub fn new_codes_are_in_order(map: PathMap, previous: Register, now: Register) -> Bool {
   claim if result { new_codes_sort_as_walked(map, previous, now) }
+  claim if result { new_codes_sort_with_returning_signs(map, previous, now) }
 
-  var rows = Map<(Route, Kind), List<Sign>>()
+  var rows = Map<(Route, Kind), List<Sign>>(), unplaced = Map<(Route, Kind), List<Label>>()
   for code, entry in now.entries {
     invariant every done, found in now.entries {
       if not _rest.has(done)
@@ -104,13 +109,91 @@ pub fn new_codes_are_in_order(map: PathMap, previous: Register, now: Register) -
       }
     }
 
+    invariant every done, _ in now.entries {
+      if not _rest.has(done) and now.is_active(done) and not walks.is_placed(map, now, done) {
+        unplaced.get((done.route, done.kind)) is some(labels) and labels.has(done.label)
+      }
+    }
+
+    invariant has_only_placed_signs(map, previous, now, rows)
+
     if entry.status == :retired { continue }
-    distance = walks.distance_to(map, now, code.route, entry.place) else continue
+    distance = walks.distance_to(map, now, code.route, entry.place) else {
+      if not code.route.turns.is_empty() {
+        unplaced.get_or_insert((code.route, code.kind), []).push(code.label)
+      }
+
+      continue
+    }
+
     sign = Sign { label: code.label, distance, is_new: not previous.entries.has(code) }
     rows.get_or_insert((code.route, code.kind), []).push(sign)
   }
 
-  rows.all((_, signs) => is_in_order(signs))
+  if not rows.all((_, signs) => is_in_order(signs)) { return false }
+  for row, labels in unplaced {
+    if rows.get(row) is some(signs) and not are_parted(signs, labels) { return false }
+  }
+
+  prove new_codes_sort_as_walked(map, previous, now)
+  prove every code, _ in now.entries {
+    if not previous.entries.has(code)
+        and walks.is_placed(map, now, code)
+        and not code.route.turns.is_empty() {
+      rows.get((code.route, code.kind)) is some(signs)
+        and any sign in signs { sign.is_new and sign.label == code.label }
+    }
+  }
+
+  prove new_codes_are_parted(map, previous, now)
+  proof parted_signs_return_in_order(map, previous, now)
+  true
+}
+
+// A painted sign sorts between each new one and each unplaced one, and so settles their order.
+fn are_parted(signs: [Sign], unplaced: [Label]) -> Bool {
+  claim if result { parts_all(signs, unplaced) }
+
+  painted = signs.filter(sign => not sign.is_new).map(sign => sign.label).sorted()
+  prove painted.is_sorted()
+  prove every label in painted {
+    any other in signs { not other.is_new and other.label == label }
+  }
+
+  var held_gaps = Set<Size>()
+  for at, label in unplaced {
+    invariant every i in 0..at {
+      any gap in held_gaps { is_gap_of(painted, unplaced[i], gap) }
+    }
+
+    held_gaps.add(gap_of(painted, label))
+  }
+
+  for at, sign in signs {
+    invariant every i in 0..at {
+      every label in unplaced {
+        not signs[i].is_new or any middle in painted { parts(middle, signs[i].label, label) }
+      }
+    }
+
+    if not sign.is_new { continue }
+    gap = gap_of(painted, sign.label)
+    if held_gaps.has(gap) { return false }
+    prove every held in held_gaps {
+      every label in unplaced {
+        if is_gap_of(painted, label, held) { parts(painted[min(gap, held)], sign.label, label) }
+      }
+    }
+  }
+
+  true
+}
+
+fn gap_of(painted: [Label], label: Label) -> Size {
+  proved require painted.is_sorted()
+  claim is_gap_of(painted, label, result)
+
+  painted.partition_point(other => other < label)
 }
 
 fn is_in_order(signs: [Sign]) -> Bool {

@@ -27,6 +27,17 @@ test "painted codes may be out of order with each other" {
   expect passes(map, "KB-1/0N") == (true, true)
 }
 
+test "a new code can't share a gap with a sign that's off the map" {
+  var map = sample_map()
+  _ = map.doors.swap_remove("Baraka")
+  expect passes(map, each("KB-1/1N", "KB-1/3")) == (true, false)
+
+  map = sample_map()
+  put_door(edit map, "Baraka", "Market Lane", 12)
+  _ = map.doors.swap_remove("Amina")
+  expect passes(map, "KB-1/3") == (true, true)
+}
+
 test "a door on the map has to have a code or be listed as waiting, and not both" {
   var map = sample_map()
   put_door(edit map, "Gathoni", "Market Lane", 15)
