@@ -86,6 +86,16 @@ test "a run that's refused says why, and saves nothing" with scenarios {
   })
 }
 
+test "a mistake in a door's entry names the door" with scenarios {
+  with_tool(() => {
+    with_juma = map_text.replace(`"Amina"`, `"Juma": {"path": "Market Lane", "at": -1}, "Amina"`)
+    write_file("typo", with_juma.replace("\n", ""))
+    expect run_command("update typo old -o new")
+      == failure(1, `the map: door Juma, "at": must be at least 0 (line 1, column 377)`)
+    expect read_file("new") is none
+  })
+}
+
 test "nothing is saved if the old reader objects" with scenarios {
   with_tool(() => {
     Legacy.read_codes.answer_next(Map())
