@@ -64,6 +64,10 @@ only be retired along with the codes on it. An approval is refused if its own do
 - `entrances` puts each entrance at a junction. Its name is a capital, and then capitals or digits.
 - `doors` puts each door `at` a position on a `path`.
 
+A mistake in the map is told with its door, path or entrance, or else by line and column:
+
+    doorcodes: the map: path Market Lane, junction pump: must be at least 0 (line 4, column 58)
+
 **The register** is CSV, as in [sample/register.csv](sample/register.csv). It has a row for each
 door's code and each branch's, `active` or `retired`. A branch follows a path from a junction, `up`
 if the metres grow that way and otherwise `down`.
@@ -104,6 +108,7 @@ with 3 if it's the old reader that objects.
 **Only tested:**
 - That the map and the register are read as their text means. The proofs start from what was read,
   and can't tell whether the register is the newest or has all its rows, or that a door was renamed.
+- That a mistake in the map names its entry.
 - The choice of approaches, and that a door only waits for one of the reasons above. Random histories
   and random registers of small maps are compared with a plain model, and first registers with the
   old writer's.

@@ -22,9 +22,11 @@ test "a mistake in a map is named" {
     == "entrance RW is at rail, which isn't on any path"
   expect problem(`"path": "Pump Alley"`, `"path": "Pump"`)
     == "door Chebet is on Pump, which isn't a path"
-  expect problem("Baraka", "Amina").ends_with(`line 11": appears twice`)
+  expect problem("Baraka", "Amina") == "door Amina: appears twice (line 11, column 14)"
   expect problem("Baraka", each("", `a\nb`, `\u009b`)).contains("can't be empty or have control")
-  expect problem("22.5", each("-1", "22.555", `"far"`)).contains("at, line 11")
+  bad_position = problem("22.5", each("-1", "22.555", `"far"`))
+  expect bad_position.starts_with(`door Baraka, "at": `)
+  expect bad_position.ends_with("(line 11, column 45)")
   expect problem(`{"clinic": 0}`, `{"clinic": 0}, "clossed": true`).contains("clossed")
 }
 
@@ -119,5 +121,6 @@ test "a mistake outside any entry has a line and a column" {
   expect refusal(`{"doors": {}, "doors": {}}`) == `"doors": appears twice (line 1, column 24)`
   expect refusal(` {"doors": {}, "paths": {}}`) == `"entrances": is needed (line 1, column 2)`
   expect refusal(`[{"doors": {}}]`) == "must be an object (line 1, column 1)"
+  expect refusal(`{"doors": {"d": {"path": "\ud800, "at": 1}}}`).contains("line 1, column 27")
   expect refusal(each("", "\u{feff}")).starts_with("must be JSON")
 }
