@@ -76,6 +76,17 @@ if the metres grow that way and otherwise `down`.
 which a plain alphabetical sort isn't. A suffix has no I or O, and never ends in A, so there's always
 room for another door.
 
+## Limits
+- **A rename isn't recognized,** since there are no ids. To rename a door, a path or a junction, rename
+  it in the register too, before the update. Otherwise the old name counts as gone and the other as
+  new, even if they differ by a space. A renamed door usually waits next to its old code, but it can
+  get a second one with no approval, as when it has moved too, or is level with another door.
+- **A consistent register is taken on trust.** If it's stale, or has lost rows, its missing codes are
+  given out again, retired or not.
+- **The register has no positions,** so only its code says where an unplaced sign stands. If a door
+  has been moved past it, the code misleads, and a new sign in another gap can be out of order with
+  it. So bring such a sign back to the map, or retire it, before you add doors on that branch.
+
 ## How sure it is
 **Proved,** for any map, register and approvals:
 - An update keeps every code that it read, for the same door or branch. It retires just those that
