@@ -70,6 +70,8 @@ pub fn Row.fit(self, distances: [Metres]) -> List<Fitting> {
   prove unplaced.is_sorted()
 
   standing = @standing.sorted()
+  prove are_sorted(standing)
+
   lows = highest_before(standing)
   highs = lowest_after(standing)
   gap_ends = passing_points(standing, highs)
