@@ -1,7 +1,7 @@
 # Notes
 
 ## Rules that must always hold
-1. A painted code never changes without the mapper's approval.
+1. A painted code never changes without the mapper's approval, by `--approve` or `--reroute`.
 2. A retired code is never reused.
 3. A new code sorts in walking order with every painted sign on its branch, even one that's off the
    map for now and comes back where it was. The register has no positions, so where it was is judged
@@ -13,6 +13,10 @@
 8. A door has at most one active code, and no active code leads past a retired sign.
 9. A door waits only if no open route reaches it, or a sign that it needs falls between codes that
    are out of order or next to an unplaced one.
+10. Rerouting retires only covered signs, so never one that still works. A sign is *covered* if it's
+    misleading, and at or beyond a code or an entrance that was given to `--reroute`.
+11. Rerouting never leaves a door without a code, on the map or off it.
+12. A preview changes no file, and shows just what the real run would do.
 
 ## Other rules
 - A sign is a door's code or a branch's, and the rules hold for both. Doors and branches are ordered
@@ -48,6 +52,19 @@
 - An approval is refused, and nothing is saved, if the code is unknown, if it's a branch that active
   codes still use, or if its door is on the map and can't get a new code. Approving a code that's
   already retired does nothing.
+- Nothing is beyond a door's code, so rerouting it covers that door alone. A retired code covers
+  nothing. The register has an entrance if any of its codes, even a retired one, starts there.
+- A covered door keeps its code if it's off the map, or would wait for a new one. A covered branch is
+  retired unless a code that's kept leads through it.
+- Waits are judged in rounds. The first takes every covered sign to be retired, even that of a door
+  off the map. Each later one puts back, all at once, the signs that have been kept so far. A door
+  that's kept stays kept, and the report gives its reason from the round that first held it up.
+- An approved code is never kept. The run saves, or is refused, as if every covered code that isn't
+  kept had been approved too.
+- The report only pairs a door's codes if it loses one and gets the other in the same run.
+- A preview has no `--out`, so it can't tell whether the real run's file is free or can be written.
+- `directions` follows a door's retired code to the active code of the door with that name. It
+  refuses a retired branch, a door with no active code, and an active code that's misleading.
 - A mistake in the entry of a door, a path or an entrance names that entry, and a junction's names
   its path too. Text that isn't JSON gets a line and a column.
 - Unknown fields in the map and extra columns in the register are refused. So is an empty file, and
