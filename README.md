@@ -20,9 +20,9 @@ Later, Market Lane closes and two doors are built. The mapper approves a new cod
     Signs to paint: 3
       RW-1/1N  door Gathoni
       RW-1-1  down Pump Alley from mango tree
-      RW-1-1/1  door Chebet
+      RW-1-1/1  door Chebet (was KB-1-1/1)
     Signs to paint out: 1
-      KB-1-1/1  door Chebet
+      KB-1-1/1  door Chebet (now RW-1-1/1)
     Misleading signs: 6
       KB-1  up Market Lane from bus stop: Market Lane is closed
       KB-1/1  door Amina: Market Lane is closed

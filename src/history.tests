@@ -171,6 +171,18 @@ fn check_report(map: PathMap, previous: Register, revision: Revision) {
     == codes_where(now, code => now.is_active(code) and not can_walk(map, now, code))
   expect listed(text, "Doors waiting for a code")
     == map.doors.keys().filter(door => not coded.has(door)).map(door => "{door}:").sorted()
+
+  // A door that changes code has both on each of its lines, and no other sign has a second code.
+  var changed = 0
+  for door, was in door_codes(previous) {
+    if coded.get(door) is some(code) and code != was {
+      expect text.contains("\n  {code}  door {door} (was {was})\n")
+      expect text.contains("\n  {was}  door {door} (now {code})\n")
+      changed += 1
+    }
+  }
+
+  expect text.count("(") == 2 * changed
 }
 
 fn codes_where(register: Register, is_wanted: fn(Code) -> Bool) -> List<Text> {

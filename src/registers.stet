@@ -100,6 +100,22 @@ pub spec fn Register.has_code(self, door: Name) -> Bool {
   any _, entry in @entries { is_current_for(entry, door) }
 }
 
+// Returns the active code of each door that has one.
+pub fn Register.door_codes(self) -> Map<Name, Code> {
+  claim every door, code in result {
+    @entries.get(code) is some(entry) and is_current_for(entry, door)
+  }
+
+  claim every door: Name { result.has(door) == @has_code(door) }
+
+  var codes = Map<Name, Code>()
+  for code, entry in @entries {
+    if entry.status == :active and entry.place is :door(door) { codes[door] = code }
+  }
+
+  codes
+}
+
 pub fn Register.sorted_codes(self) -> List<Code> {
   @entries.keys().sorted_by(code => code.sort_key())
 }

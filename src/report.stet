@@ -1,4 +1,6 @@
 // Tells the mapper what a revision means on the ground.
+import ./codes { Code }
+import ./maps { Name }
 import ./numbering { Obstacle }
 import ./registers { Place, Register }
 import ./revisions { Refusal, Revision }
@@ -6,11 +8,16 @@ import ./walks { Fault }
 
 pub fn of(previous: Register, revision: Revision) -> Text {
   var issued = List<Text>(), retired = List<Text>(), misleading = List<Text>()
+  old_codes = previous.door_codes()
+  new_codes = revision.register.door_codes()
   for code in revision.register.sorted_codes() {
     entry = revision.register.entry(code)
     sign = "{code}  {describe_place(entry.place)}"
-    if not previous.entries.has(code) { issued.push(sign) }
-    if entry.status == :retired and previous.is_active(code) { retired.push(sign) }
+    if not previous.entries.has(code) { issued.push(sign + pairing("was", old_codes, entry.place)) }
+    if entry.status == :retired and previous.is_active(code) {
+      retired.push(sign + pairing("now", new_codes, entry.place))
+    }
+
     if revision.misleading.get(code) is some(fault) {
       misleading.push("{sign}: {describe_fault(fault)}")
     }
@@ -26,6 +33,11 @@ pub fn of(previous: Register, revision: Revision) -> Text {
   ]
 
   sections.join("")
+}
+
+// Names a door's code on the other side of this run, if it has one there.
+fn pairing(word: Str, codes: Map<Name, Code>, place: Place) -> Text {
+  if place is :door(door) and codes.get(door) is some(code) { " ({word} {code})" } else { "" }
 }
 
 fn section(title: Str, lines: [Text]) -> Text {

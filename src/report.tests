@@ -10,9 +10,9 @@ test "a report lists what to paint, what to paint out, what misleads and who wai
   expect of(sample_register(), revision) == """
     Signs to paint: 2
       RW-1-1  down Pump Alley from mango tree
-      RW-1-1/1  door Chebet
+      RW-1-1/1  door Chebet (was KB-1-1/1)
     Signs to paint out: 1
-      KB-1-1/1  door Chebet
+      KB-1-1/1  door Chebet (now RW-1-1/1)
     Misleading signs: 6
       KB-1  up Market Lane from bus stop: Market Lane is closed
       KB-1/1  door Amina: Market Lane is closed
@@ -36,4 +36,23 @@ test "a report says how the map has left a sign behind" {
   expect lines.contains("KB-1/1  door Amina: the route no longer passes door Amina\n")
   expect lines.contains("KB-1-2/1  door Faraji: Clinic Path no longer meets clinic\n")
   expect lines.contains("RW-1/2  door Daudi: the route no longer passes railway\n")
+}
+
+test "a door's codes are only paired if it loses one and gets the other in the same run" {
+  var map = sample_map()
+  _ = map.doors.swap_remove("Baraka")
+  gone = revisions.revise(map, sample_register(), [code("KB-1/2")])
+  expect of(sample_register(), gone).contains("Signs to paint out: 1\n  KB-1/2  door Baraka\n")
+
+  back = revisions.revise(sample_map(), gone.register, [])
+  expect of(gone.register, back).starts_with("Signs to paint: 1\n  KB-1/3  door Baraka\n")
+
+  again = revisions.revise(sample_map(), back.register, [code("KB-1/2"), code("KB-1/3")])
+  expect of(back.register, again).starts_with("""
+    Signs to paint: 1
+      KB-1/4  door Baraka (was KB-1/3)
+    Signs to paint out: 1
+      KB-1/3  door Baraka (now KB-1/4)
+
+    """)
 }
