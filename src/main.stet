@@ -94,11 +94,17 @@ fn print_directions(map_file: Path, register_file: Path, code: Code) {
 
   // The old reader takes a valid map for granted, and says less about a bad register.
   _ = parse_map(map_text)
-  _ = parse_register(register_text)
+  register = parse_register(register_text)
 
-  steps = Legacy.directions(map_text, register_text, "{code}") catch e {
+  var current = copy code, notice = List<Text>()
+  if register.successor(code) is some((door, successor)) {
+    current = successor
+    notice.push("{code} is retired. {door} now has {successor}.")
+  }
+
+  steps = Legacy.directions(map_text, register_text, "{current}") catch e {
     fail match e {
-      NoDirections(why) => Failure { cause: :bad_input, message: why.reason }
+      NoDirections(why) => Failure { cause: :bad_input, message: (notice + [why.reason]).join(" ") }
       glue.LibraryError(error) => Failure {
         cause: :old_reader,
         message: "the old reader failed: {error.message}",
@@ -106,7 +112,7 @@ fn print_directions(map_file: Path, register_file: Path, code: Code) {
     }
   }
 
-  io.write_stdout(steps.join("\n") + "\n") catch e {
+  io.write_stdout((notice + steps).join("\n") + "\n") catch e {
     fail Failure { cause: :file_error, message: "the directions were lost: {e}" }
   }
 }

@@ -116,6 +116,20 @@ pub fn Register.door_codes(self) -> Map<Name, Code> {
   codes
 }
 
+// Follows a door's retired code to that door and its active code, if it has one.
+pub fn Register.successor(self, code: Code) -> (Name, Code)? {
+  claim (result is not none)
+    == (@entries.get(code) is some(Entry { place: :door(door), status: :retired })
+      and @has_code(door))
+  claim if result is some((door, current)) {
+    @entries.get(code) == Entry { place: :door(door), status: :retired }
+      and @entries.get(current) == Entry { place: :door(door), status: :active }
+  }
+
+  Entry { place: :door(door), status: :retired } = try @entries.get(code) else return none
+  (door, try @door_codes().get(door))
+}
+
 pub fn Register.sorted_codes(self) -> List<Code> {
   @entries.keys().sorted_by(code => code.sort_key())
 }
