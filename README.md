@@ -38,7 +38,8 @@ Later, Market Lane closes and two doors are built. The mapper approves a new cod
     Walk 18 m, then find door 1, Chebet.
 
 Always update from the newest register, since it's the only record of what's painted and retired.
-`--approve` can be repeated, and `--out` never replaces another file.
+`--approve` can be repeated, and `--out` never replaces another file. With `--preview` in place of
+`--out`, an update makes the same checks and prints the same report, but saves nothing.
 
 The exit code is 0 on success, even if signs mislead or doors wait. It's 1 for a mistake in the map,
 the register or an approval, or a code with no directions, 2 for a wrong command line or a file that

@@ -20,7 +20,8 @@ data Start {
 }
 
 data Update {
-  out: cli.File,        // where to save the new register
+  out: cli.File?,       // where to save the new register
+  preview: Bool,        // in place of --out, print the report and save nothing
   approve: List<Code>,  // retire this painted code, and give its door a new one
 }
 
@@ -36,6 +37,11 @@ table Cause  | exit_code: u8 {
 
 type Failure { cause: Cause, message: Text }
 
+// All that a run decides. A preview and a real run differ only in what they do with it.
+type Draft { register: CheckedRegister, report: Text }
+
+const preview_heading = "Preview: nothing is saved, so paint nothing yet.\n"
+
 // Only `save` writes files, and it only takes a register that the old reader has confirmed.
 claim never uses files except [files.read, save]
 
@@ -50,11 +56,27 @@ claim before save(_, checked) {
     and identical(parsed, map)
 }
 
-// Nobody is told to paint a code until it's been saved.
-claim before report.of(_, _) { save returned _ }
+// A report, even a preview's, is of a revision that has passed every check.
+claim before report.of(previous, reported) {
+  last revisions.revise(_, was, _) returned revision
+    and last legacy.check(_, given) returned _
+    and identical(was, previous)
+    and identical(given, revision)
+    and identical(reported, revision)
+}
+
+spec fn is_preview(command: Command) -> Bool {
+  command is :update(_, _, options) and options.preview
+}
 
 fn main() -> u8 {
   command = cli.read<Command>("doorcodes") catch e { return cli.report(e) }
+
+  // As a `where` on Update, this would stop `stet check` from matching --out with its limit.
+  if command is :update(_, _, options) and options.preview != (options.out is none) {
+    return cli.report(cli.invalid("doorcodes", "give either --out or --preview, and not both"))
+  }
+
   run(command) catch failure {
     return io.report(failure.cause.exit_code, "doorcodes: {system.unquoted_line(failure.message)}")
   }
@@ -63,6 +85,8 @@ fn main() -> u8 {
 }
 
 fn run(command: Command) {
+  proved require if command is :update(_, _, options) { options.preview == (options.out is none) }
+
   // From file to file, an update keeps every code, and retires just those on the command line.
   claim before save(_, checked) {
     if command is :update(_, previous, options) {
@@ -74,16 +98,30 @@ fn run(command: Command) {
     }
   }
 
-  claim if succeeds and command is :start(_, _) | :update(_, _, _) { save returned _ }
+  // Nobody is told to paint a code until it's been saved. A preview prints the same report under
+  // its heading.
+  claim before io.write_stdout(text) {
+    command is :directions(_, _, _)
+      or last report.of(_, _) returned lines
+        and if is_preview(command) {
+          text == (preview_heading + lines).bytes
+        } else {
+          text == lines.bytes and save returned _
+        }
+  }
+
+  claim if is_preview(command) { save never called }
+  claim if succeeds and command is :start(_, _) | :update(_, _, _) {
+    is_preview(command) or save returned _
+  }
 
   match command {
-    :start(map, options) => write_register(map.path(), Register.empty(), [], options.out.path())
-    :update(map, previous, options) => write_register(
-      map.path(),
-      parse_register(read(previous.path())),
-      options.approve,
-      options.out.path(),
-    )
+    :start(map, options) =>
+      save_and_report(options.out.path(), draft(map.path(), Register.empty(), []))
+    :update(map, previous, options) => {
+      next = draft(map.path(), parse_register(read(previous.path())), options.approve)
+      if options.out is some(out) { save_and_report(out.path(), next) } else { print_preview(next) }
+    }
     :directions(map, register, code) => print_directions(map.path(), register.path(), code)
   }
 }
@@ -117,7 +155,7 @@ fn print_directions(map_file: Path, register_file: Path, code: Code) {
   }
 }
 
-fn write_register(map_file: Path, previous: Register, approved: [Code], out: Path) {
+fn draft(map_file: Path, previous: Register, approved: [Code]) -> Draft {
   map_text = read(map_file)
   map = parse_map(map_text)
   revision = revisions.revise(map, previous, approved) catch refusal {
@@ -131,12 +169,22 @@ fn write_register(map_file: Path, previous: Register, approved: [Code], out: Pat
     }
   }
 
-  save(out, checked)
-  io.write_stdout(report.of(previous, revision)) catch e {
+  Draft { register: checked, report: report.of(previous, revision) }
+}
+
+fn save_and_report(out: Path, next: Draft) {
+  save(out, next.register)
+  io.write_stdout(next.report) catch e {
     fail Failure {
       cause: :file_error,
       message: "the register is saved, but the report was lost: {e}",
     }
+  }
+}
+
+fn print_preview(next: Draft) {
+  io.write_stdout(preview_heading + next.report) catch e {
+    fail Failure { cause: :file_error, message: "the preview was lost: {e}" }
   }
 }
 

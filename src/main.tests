@@ -1,7 +1,8 @@
 // These tests run the real main, and the real Python module, on a simulated machine.
 import json
 import server/scenarios {
-  CommandResult, check_all_or_nothing, check_concurrent, read_file, run_command, write_file,
+  CommandResult, check_all_or_nothing, check_concurrent, main_host, read_file, run_command,
+  write_file,
 }
 import ./legacy { Legacy }
 import ./samples { close, map_text, put_door, put_path, register_text, sample_map }
@@ -22,6 +23,8 @@ fn without_baraka() -> PathMap {
   _ = map.doors.swap_remove("Baraka")
   map
 }
+
+fn disk_files() -> Map<Text, List<u8>> { main_host().edit_disk(disk => copy disk.files) }
 
 // Saves the map as `changed`, and runs an update from it.
 fn update(map: PathMap, arguments: Str) -> CommandResult {
@@ -246,6 +249,45 @@ test "a retired branch isn't issued again when only its door's row is left" with
     write_file("damaged", rows.replace("KB-1-2/1,active", "KB-1-2/1,retired"))
     expect run_command("update map damaged -o new")
       == failure(1, "the register: KB-1-2/1 is on KB-1-2, which isn't in the register")
+  })
+}
+
+const preview_line = "Preview: nothing is saved, so paint nothing yet.\n"
+
+test "a preview shows the real run's report, and changes no file" with scenarios {
+  with_tool(() => {
+    update = "update grown old {each("", "--approve KB-1/2")}"
+    files = disk_files()
+    preview = run_command("{update} --preview")
+    expect disk_files() == files
+    expect preview == CommandResult { stdout: preview_line + run_command("{update} -o new").stdout }
+  })
+}
+
+test "a preview is refused as the real run is" with scenarios {
+  with_tool(() => {
+    arguments =
+      each("map lost", "old old", "map map", "map old --approve KB-9", "map old --approve KB-1")
+    preview = run_command("update {arguments} --preview")
+    expect preview.exit_code != 0 and preview.stdout == ""
+    expect preview == run_command("update {arguments} -o new")
+  })
+}
+
+test "a preview is refused if the old reader objects" with scenarios {
+  with_tool(() => {
+    Legacy.read_codes.answer_next(Map())
+    expect run_command("update grown old --preview")
+      == failure(3, "the old reader objects, so nothing was saved: it reads KB-1 differently")
+  })
+}
+
+test "an update needs --out or --preview, and not both" with scenarios {
+  with_tool(() => {
+    result = run_command(each("update map old", "update map old -o new --preview"))
+    expect result.exit_code == 2 and result.stdout == ""
+    expect result.stderr.contains("give either --out or --preview, and not both")
+    expect read_file("new") is none
   })
 }
 

@@ -19,4 +19,5 @@ for out, arguments in [("started", ["start", MAP]), ("updated", ["update", MAP, 
     check_loss([*arguments, "--out", out], "the register is saved, but the report was lost")
     assert Path(out).read_text() == REGISTER.read_text()
 
+check_loss(["update", MAP, REGISTER, "--preview"], "the preview was lost")
 check_loss(["directions", MAP, REGISTER, "KB-1/1"], "the directions were lost")
