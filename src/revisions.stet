@@ -102,7 +102,7 @@ pub fn revise(map: PathMap, previous: Register, approved: [Code]) -> Revision {
   Revision { register, misleading, waiting: numbered.waiting }
 }
 
-fn with_retirements(previous: Register, approved: [Code]) -> Register {
+pub fn with_retirements(previous: Register, approved: [Code]) -> Register {
   claim if succeeds { honors(result, previous, approved) }
   claim if succeeds {
     every code in approved { previous.entries.has(code) }

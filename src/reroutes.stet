@@ -1,0 +1,102 @@
+// Turns `--reroute` into approvals: one for each covered sign, unless its door has to keep it.
+import ./codes { Code }
+import ./maps { PathMap }
+import ./numbering { Obstacle }
+import ./registers { Register }
+import ./revisions { Revision }
+import ./scopes { Scope }
+import ./walks
+
+// Why a covered door keeps its old code.
+pub type Hold = off_the_map | would_wait(Obstacle)
+
+// `kept` is by each door's old code, and is none if there was no rerouting.
+pub data Rerouted { revision: Revision, kept: Map<Code, Hold>? }
+
+// Every earlier code still stands for the same place. It's retired if it was already, or if the
+// mapper approved it. Otherwise it's only retired if it's covered, and its door still has a code.
+pub spec fn honors(
+  now: Register,
+  map: PathMap,
+  previous: Register,
+  approved: [Code],
+  rerouted: Set<Scope>,
+) -> Bool {
+  every code, was in previous.entries {
+    now.entries.get(code) is some(entry)
+      and entry.place == was.place
+      and if was.status == :retired or approved.has(code) {
+        entry.status == :retired
+      } else {
+        (entry.status == :active or scopes.covers(map, previous, rerouted, code))
+          and if was.place is :door(door) { now.has_code(door) } else { true }
+      }
+  }
+}
+
+pub fn revise(
+  map: PathMap,
+  previous: Register,
+  approved: [Code],
+  rerouted: Set<Scope>,
+) -> Rerouted {
+  claim if succeeds {
+    honors(result.revision.register, map, previous, approved, rerouted)
+  }
+
+  // With no rerouting, just the approved codes are retired.
+  claim if succeeds and rerouted.is_empty() {
+    revisions.honors(result.revision.register, previous, approved)
+  }
+
+  // A sign that still works is only retired if the mapper named it.
+  claim if succeeds {
+    every code, _ in previous.entries {
+      if walks.leads_there(map, previous, code) and not approved.has(code) {
+        result.revision.register.is_active(code)
+      }
+    }
+  }
+
+  if rerouted.is_empty() {
+    return Rerouted { revision: revisions.revise(map, previous, approved), kept: none }
+  }
+
+  covered = scopes.covered_signs(map, previous, rerouted)
+  (retiring, kept) = sort_out(map, previous, approved, covered)
+  Rerouted { revision: revisions.revise(map, previous, approved + retiring.keys()), kept }
+}
+
+// Returns the covered signs that can be retired, and the doors that keep their codes.
+fn sort_out(
+  map: PathMap,
+  previous: Register,
+  approved: [Code],
+  covered: Set<Code>,
+) -> (Set<Code>, Map<Code, Hold>) {
+  by_name = Set.of(approved)
+  var retiring = copy covered, kept = Map<Code, Hold>()
+  loop {
+    trial = revisions.with_retirements(previous, approved + retiring.keys())
+    numbered = numbering.number(map, trial, walks.misleading_signs(map, trial))
+    var held = Map<Code, Hold>()
+    for code in retiring {
+      if by_name.has(code) { continue }
+      :door(door) = previous.entry(code).place else continue
+      if not map.doors.has(door) { held[code] = :off_the_map }
+      if numbered.waiting.get(door) is some(obstacle) { held[code] = :would_wait(obstacle) }
+    }
+
+    if held.is_empty() { return (retiring, kept) }
+    for code, hold in held {
+      kept[code] = hold
+      keep(code, edit retiring)
+    }
+  }
+}
+
+// A code that's kept needs the branches that it leads through.
+fn keep(code: Code, edit retiring: Set<Code>) {
+  var sign = copy code
+  while retiring.swap_remove(sign) { sign = sign.route.last_branch() else break }
+}
