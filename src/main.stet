@@ -7,7 +7,9 @@ import ./legacy { CheckedRegister, Legacy, NoDirections }
 import ./maps { PathMap }
 import ./registers { Register }
 import ./report
-import ./revisions
+import ./reroutes
+import ./revisions { Refusal }
+import ./scopes { Scope, UnknownScope }
 
 // Gives new doors codes that describe the walk there, and keeps the codes that are painted.
 type Command =
@@ -20,14 +22,18 @@ data Start {
 }
 
 data Update {
-  out: cli.File?,       // where to save the new register
-  preview: Bool,        // in place of --out, print the report and save nothing
-  approve: List<Code>,  // retire this painted code, and give its door a new one
+  out: cli.File?,        // where to save the new register
+  preview: Bool,         // in place of --out, print the report and save nothing
+  approve: List<Code>,   // retire this painted code, and give its door a new one
+  reroute: List<Scope>,  // approve the misleading signs at or beyond this code or entrance
 }
 
 Command is cli.Cli
 Start is cli.Cli { out as "-o --out FILE" }
-Update is cli.Cli { out as "-o --out FILE", approve as "--approve CODE" }
+
+Update is cli.Cli {
+  out as "-o --out FILE", approve as "--approve CODE", reroute as "--reroute CODE"
+}
 
 table Cause  | exit_code: u8 {
   bad_input  | 1
@@ -57,7 +63,7 @@ claim before save(_, checked) {
 }
 
 // A report, even a preview's, is of a revision that has passed every check.
-claim before report.of(previous, reported) {
+claim before report.of(previous, reported, _) {
   last revisions.revise(_, was, _) returned revision
     and last legacy.check(_, given) returned _
     and identical(was, previous)
@@ -87,13 +93,27 @@ fn main() -> u8 {
 fn run(command: Command) {
   proved require if command is :update(_, _, options) { options.preview == (options.out is none) }
 
-  // From file to file, an update keeps every code, and retires just those on the command line.
+  // From file to file, an update keeps every code. With no rerouting, it retires just those on the
+  // command line. Rerouting adds only signs that it covers on the given map, and leaves no door
+  // without a code.
   claim before save(_, checked) {
-    if command is :update(_, previous, options) {
+    if command is :update(map_file, previous, options) {
       any io.read_text(file, _) returned text {
         file == previous.path()
           and Register.read(text) returns was
-          and revisions.honors(Register.read(checked.csv), was, options.approve)
+          and (not options.reroute.is_empty()
+            or revisions.honors(Register.read(checked.csv), was, options.approve))
+          and any io.read_text(other_file, _) returned map_text {
+            other_file == map_file.path()
+              and PathMap.read(map_text) returns map
+              and reroutes.honors(
+                Register.read(checked.csv),
+                map,
+                was,
+                options.approve,
+                Set.of(options.reroute),
+              )
+          }
       }
     }
   }
@@ -102,7 +122,7 @@ fn run(command: Command) {
   // its heading.
   claim before io.write_stdout(text) {
     command is :directions(_, _, _)
-      or last report.of(_, _) returned lines
+      or last report.of(_, _, _) returned lines
         and if is_preview(command) {
           text == (preview_heading + lines).bytes
         } else {
@@ -117,9 +137,14 @@ fn run(command: Command) {
 
   match command {
     :start(map, options) =>
-      save_and_report(options.out.path(), draft(map.path(), Register.empty(), []))
+      save_and_report(options.out.path(), draft(map.path(), Register.empty(), [], Set()))
     :update(map, previous, options) => {
-      next = draft(map.path(), parse_register(read(previous.path())), options.approve)
+      next = draft(
+        map.path(),
+        parse_register(read(previous.path())),
+        options.approve,
+        Set.of(options.reroute),
+      )
       if options.out is some(out) { save_and_report(out.path(), next) } else { print_preview(next) }
     }
     :directions(map, register, code) => print_directions(map.path(), register.path(), code)
@@ -155,11 +180,18 @@ fn print_directions(map_file: Path, register_file: Path, code: Code) {
   }
 }
 
-fn draft(map_file: Path, previous: Register, approved: [Code]) -> Draft {
+fn draft(map_file: Path, previous: Register, approved: [Code], rerouted: Set<Scope>) -> Draft {
   map_text = read(map_file)
   map = parse_map(map_text)
-  revision = revisions.revise(map, previous, approved) catch refusal {
-    fail Failure { cause: :bad_input, message: report.describe_refusal(refusal) }
+  reroutes.Rerouted { revision, kept } = reroutes.revise(
+    map, previous, approved, rerouted,
+  ) catch e {
+    message = match e {
+      Refusal(refusal) => report.describe_refusal(refusal)
+      UnknownScope(unknown) => "can't reroute {unknown.scope}: it isn't in the register"
+    }
+
+    fail Failure { cause: :bad_input, message }
   }
 
   checked = legacy.check(map_text, revision) catch e {
@@ -169,7 +201,7 @@ fn draft(map_file: Path, previous: Register, approved: [Code]) -> Draft {
     }
   }
 
-  Draft { register: checked, report: report.of(previous, revision) }
+  Draft { register: checked, report: report.of(previous, revision, kept) }
 }
 
 fn save_and_report(out: Path, next: Draft) {

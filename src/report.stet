@@ -3,11 +3,12 @@ import ./codes { Code }
 import ./maps { Name }
 import ./numbering { Obstacle }
 import ./registers { Place, Register }
+import ./reroutes { Hold }
 import ./revisions { Refusal, Revision }
 import ./walks { Fault }
 
-pub fn of(previous: Register, revision: Revision) -> Text {
-  var issued = List<Text>(), retired = List<Text>(), misleading = List<Text>()
+pub fn of(previous: Register, revision: Revision, kept: Map<Code, Hold>? = none) -> Text {
+  var issued = List<Text>(), retired = List<Text>(), misleading = List<Text>(), held = List<Text>()
   old_codes = previous.door_codes()
   new_codes = revision.register.door_codes()
   for code in revision.register.sorted_codes() {
@@ -21,6 +22,8 @@ pub fn of(previous: Register, revision: Revision) -> Text {
     if revision.misleading.get(code) is some(fault) {
       misleading.push("{sign}: {describe_fault(fault)}")
     }
+
+    if kept?.get(code) is some(hold) { held.push("{sign}: {describe_hold(hold)}") }
   }
 
   waiting =
@@ -30,6 +33,7 @@ pub fn of(previous: Register, revision: Revision) -> Text {
     section("Signs to paint out", retired),
     section("Misleading signs", misleading),
     section("Doors waiting for a code", waiting),
+    if kept is none { "" } else { section("Doors that keep their old code", held) },
   ]
 
   sections.join("")
@@ -68,6 +72,13 @@ fn describe_fault(fault: Fault) -> Text {
     :not_at_junction(branch) => "{branch.path} no longer meets {branch.junction}"
     :not_passed(:door(door)) => "the route no longer passes door {door}"
     :not_passed(:branch(branch)) => "the route no longer passes {branch.junction}"
+  }
+}
+
+fn describe_hold(hold: Hold) -> Text {
+  match hold {
+    :off_the_map => "it's no longer on the map"
+    :would_wait(obstacle) => describe_obstacle(obstacle)
   }
 }
 

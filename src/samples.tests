@@ -4,6 +4,7 @@ import ./maps { Door, Footpath, Name, PathMap, Position }
 import ./registers { Register }
 
 pub const map_text: Str = embed "../sample/map.json"
+pub const later_text: Str = embed "../sample/later.json"
 pub const register_text: Str = embed "../sample/register.csv"
 
 pub fn sample_map() -> PathMap { PathMap.read(map_text) }
