@@ -9,8 +9,10 @@ import ./maps { Door, Footpath, Metres, Name, PathMap, Position }
 import ./model { can_walk, last_stretch }
 import ./registers { Branch, Heading, Place, Register }
 import ./report
+import ./reroutes { Hold }
 import ./revisions { Refusal, Revision }
 import ./samples { door_codes }
+import ./scopes { Scope }
 
 // There are few junctions and positions, so that loops and ties are common.
 fn any_junction(edit rng: Rng) -> Name { "j{rng.below(7)}" }
@@ -336,6 +338,120 @@ test "the rules hold whatever was painted before" (seed: u64) {
   for _ in 0..3 { change(edit rng, edit map) }
   _ = checked_revision(map, register, [])
   _ = checked_revision(map, register, any_approvals(edit rng, register))
+}
+
+// Goes by how codes are written, so KB-1 reaches KB-1/2 and KB-1-2, but not KB-10.
+fn is_beyond(code: Code, start: Str) -> Bool {
+  "{code}".starts_with("{start}-") or "{code}".starts_with("{start}/")
+}
+
+// Follows the ticket's words, with a whole update for each round. Returns the covered codes that
+// aren't kept and the doors that are, or none if an approved branch is still in use.
+fn rerouted_by_hand(
+  map: PathMap,
+  previous: Register,
+  approved: [Code],
+  starts: [Text],
+) -> (List<Code>, Map<Code, Hold>)? {
+  covered = previous.sorted_codes().filter(
+    code => previous.is_active(code)
+      and not can_walk(map, previous, code)
+      and starts.any(start => "{code}" == start or is_beyond(code, start))
+  )
+
+  var kept = Map<Code, Hold>()
+  loop {
+    retiring =
+      covered.filter(code => not kept.any((door, _) => door == code or is_beyond(door, "{code}")))
+    waiting = revisions.revise(map, try retired_by_hand(previous, approved + retiring), []).waiting
+    count = kept.size
+    for door, code in door_codes(previous) {
+      if not retiring.has(code) or approved.has(code) { continue }
+      if not map.doors.has(door) { kept[code] = :off_the_map }
+      if waiting.get(door) is some(obstacle) { kept[code] = :would_wait(obstacle) }
+    }
+
+    if kept.size == count { return (retiring, kept) }
+  }
+}
+
+// Returns none if the run is refused, after checking that it had to be.
+fn checked_rerouting(
+  map: PathMap,
+  previous: Register,
+  approved: [Code],
+  starts: [Text],
+) -> Revision? {
+  given = Set.of(starts.map(start => Scope.read(start) else panic("it's from the register")))
+  (retiring, kept) = rerouted_by_hand(map, previous, approved, starts) else {
+    expect reroutes.revise(map, previous, approved, given) fails Refusal.branch_in_use(_, _)
+    return none
+  }
+
+  expected = revisions.revise(map, previous, approved + retiring) catch refusal {
+    expect refusal is :door_left_without(code, _, _) and approved.has(code)
+    _ = reroutes.revise(map, previous, approved, given) catch Refusal(actual) {
+      expect actual == refusal
+      return none
+    }
+
+    panic("the rerouting should have been refused too")
+  }
+
+  result = reroutes.revise(map, previous, approved, given)
+  expect result == reroutes.Rerouted { revision: expected, kept }
+  check_codes(map, previous, approved + retiring, expected)
+  check_doors(map, previous, expected)
+  check_report(map, previous, expected)
+
+  now = result.revision.register
+  text = report.of(previous, result.revision, result.kept)
+  expect text.starts_with(report.of(previous, expected))
+  expect listed(text, "Doors that keep their old code") == codes_where(now, code => kept.has(code))
+
+  // Whatever the rounds decide, no working sign is lost, and no door's code.
+  for code, entry in previous.entries {
+    if approved.has(code) or entry.status == :retired { continue }
+    if can_walk(map, previous, code) { expect can_walk(map, now, code) }
+    if entry.place is :door(door) { expect now.coded_doors.has(door) }
+  }
+
+  expected
+}
+
+fn any_starts(edit rng: Rng, register: Register) -> List<Text> {
+  codes = register.entries.keys()
+  entrances = Set.of(codes.map(code => code.route.entrance)).keys()
+  entrances.filter(_ => rng.below(4) > 0)
+    + codes.filter(_ => rng.below(6) == 0).map(code => "{code}")
+}
+
+// Moves many doors and junctions, so that the signs that are kept often hold up other doors.
+fn any_upheaval(edit rng: Rng, edit map: PathMap) {
+  for _ in 0..30 { put_door(edit rng, edit map) }
+  for _ in 0..10 { change(edit rng, edit map) }
+  map = any_survey(edit rng, map)
+}
+
+test "rerouting gives what a mapper would work out by hand" (seed: u64) {
+  var rng = random.new(seed), ground = any_map(edit rng)
+  for _ in 0..40 { put_door(edit rng, edit ground) }
+  for register in [
+    any_register(edit rng, ground),
+    revisions.revise(ground, Register.empty(), []).register,
+  ] {
+    var map = copy ground
+    any_upheaval(edit rng, edit map)
+    starts = any_starts(edit rng, register)
+    if starts.is_empty() { continue }
+    _ = checked_rerouting(map, register, any_approvals(edit rng, register), starts)
+    next =
+      checked_rerouting(map, register, [], starts) else panic("only an approval is ever refused")
+
+    // The ground goes back to how it was, and the new codes are rerouted in their turn.
+    _ = checked_rerouting(ground, next.register, [], starts)
+      else panic("only an approval is ever refused")
+  }
 }
 
 fn shuffled<K: Key + Copy, V: Copy>(edit rng: Rng, items: Map<K, V>) -> Map<K, V> {
