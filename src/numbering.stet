@@ -12,6 +12,7 @@ pub type Obstacle =
   | out_of_order(earlier: Code, later: Code)
   | next_to_unplaced(Code)
 
+// In `issued`, a branch comes before the signs on it.
 pub data Numbering { issued: List<(Code, Place)> = [], waiting: Map<Name, Obstacle> = Map() }
 
 type WantedSign { distance: Metres, place: Place }
@@ -71,7 +72,7 @@ fn Numbering.label_signs(
   }
 }
 
-type Outcome = issued(Code) | held_up(Obstacle)
+pub type Outcome = issued(Code) | held_up(Obstacle)
 
 fn Outcome.onward(self) -> Numbered {
   match self {
@@ -91,8 +92,11 @@ fn fit_row(
     :held_up(obstacle) => return List.filled(signs.size, Outcome.held_up(obstacle))
   }
 
-  row = rows.get((route, kind)) else Row {}
-  row.fit(signs.map(sign => sign.distance)).map(fitting => match fitting {
+  fit_signs(route, kind, rows.get((route, kind)) else Row {}, signs.map(sign => sign.distance))
+}
+
+pub fn fit_signs(route: Route, kind: Kind, row: Row, distances: [Metres]) -> List<Outcome> {
+  row.fit(distances).map(fitting => match fitting {
     :fitted(label) => Outcome.issued(Code { route, kind, label })
     :blocked(disorder) => Outcome.held_up(
       :out_of_order(earlier: Code { route, kind, label: disorder.earlier }, later: Code {
@@ -122,7 +126,7 @@ fn distance_on(map: PathMap, register: Register, way: Way, place: Place) -> Metr
   distance else panic("the way was chosen to pass this place")
 }
 
-fn rows_of(map: PathMap, register: Register) -> Map<(Route, Kind), Row> {
+pub fn rows_of(map: PathMap, register: Register) -> Map<(Route, Kind), Row> {
   var rows = Map<(Route, Kind), Row>()
   for code, entry in register.entries {
     edit row = rows.get_or_insert((code.route, code.kind), Row {})

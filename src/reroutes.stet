@@ -1,10 +1,11 @@
 // Turns `--reroute` into approvals: one for each covered sign, unless its door has to keep it.
 import ./codes { Code }
-import ./maps { PathMap }
+import ./maps { Name, PathMap }
 import ./numbering { Obstacle }
 import ./registers { Register }
 import ./revisions { Revision }
 import ./scopes { Scope }
+import ./waits { Waits }
 import ./walks
 
 // Why a covered door keeps its old code.
@@ -74,29 +75,56 @@ fn sort_out(
   approved: [Code],
   covered: Set<Code>,
 ) -> (Set<Code>, Map<Code, Hold>) {
+  // The first round takes every covered sign to be retired.
+  trial = revisions.with_retirements(previous, approved + covered.keys())
+  numbered = numbering.number(map, trial, walks.misleading_signs(map, trial))
+
   by_name = Set.of(approved)
-  var retiring = copy covered, kept = Map<Code, Hold>()
-  loop {
-    trial = revisions.with_retirements(previous, approved + retiring.keys())
-    numbered = numbering.number(map, trial, walks.misleading_signs(map, trial))
-    var held = Map<Code, Hold>()
-    for code in retiring {
-      if by_name.has(code) { continue }
-      :door(door) = previous.entry(code).place else continue
-      if not map.doors.has(door) { held[code] = :off_the_map }
-      if numbered.waiting.get(door) is some(obstacle) { held[code] = :would_wait(obstacle) }
+  var retiring = Set<Code>(), kept = Map<Code, Hold>(), moving = Map<Name, Code>()
+  for code in covered {
+    if by_name.has(code) { continue }
+    if previous.entry(code).place is :door(door) {
+      if not map.doors.has(door) {
+        kept[code] = :off_the_map
+        continue
+      }
+
+      if numbered.waiting.get(door) is some(obstacle) {
+        kept[code] = :would_wait(obstacle)
+        continue
+      }
+
+      moving[door] = code
     }
 
-    if held.is_empty() { return (retiring, kept) }
-    for code, hold in held {
-      kept[code] = hold
-      keep(code, edit retiring)
-    }
+    retiring.add(code)
   }
+
+  var waits = Waits(map, trial, numbered.issued, moving)
+  var held = kept.keys(), needed = Set<Code>()
+  while not held.is_empty() {
+    branches = branches_toward(held, edit needed).filter(branch => retiring.has(branch))
+    staying = held + branches
+    for code in staying { _ = retiring.swap_remove(code) }
+
+    held_up = waits.put_back(map, previous, staying)
+    for code, obstacle in held_up { kept[code] = :would_wait(obstacle) }
+    held = held_up.keys()
+  }
+
+  (retiring, kept)
 }
 
-// A code that's kept needs the branches that it leads through.
-fn keep(code: Code, edit retiring: Set<Code>) {
-  var sign = copy code
-  while retiring.swap_remove(sign) { sign = sign.route.last_branch() else break }
+// Returns the branches that these codes lead through, except those already `found`.
+fn branches_toward(doors: [Code], edit found: Set<Code>) -> List<Code> {
+  var branches = List<Code>()
+  for door in doors {
+    var route = copy door.route
+    while route.last_branch() is some(branch) and found.add(branch) {
+      route = branch.route
+      branches.push(branch)
+    }
+  }
+
+  branches
 }
