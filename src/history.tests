@@ -11,7 +11,7 @@ import ./registers { Branch, Heading, Place, Register }
 import ./report
 import ./reroutes { Hold }
 import ./revisions { Refusal, Revision }
-import ./samples { door_codes }
+import ./samples { close, door_codes }
 import ./scopes { Scope }
 
 // There are few junctions and positions, so that loops and ties are common.
@@ -451,6 +451,40 @@ test "rerouting gives what a mapper would work out by hand" (seed: u64) {
     // The ground goes back to how it was, and the new codes are rerouted in their turn.
     _ = checked_rerouting(ground, next.register, [], starts)
       else panic("only an approval is ever refused")
+  }
+}
+
+// Many alleys leave one street, so their signs share a row.
+fn any_street(edit rng: Rng) -> PathMap {
+  var map = PathMap { entrances: Map.of_pairs([("E", "gate")]), paths: Map(), doors: Map() }
+  var street = Footpath { junctions: Map.of_pairs([("gate", 0)]) }
+  for n in 0..12 {
+    if rng.below(6) > 0 {
+      street.junctions["j{n}"] = Metres.units(100 * (n / 2 + rng.below(4)))
+    }
+
+    map.paths["p{n}"] = Footpath { junctions: Map.of_pairs([("j{n}", 0)]) }
+  }
+
+  for n in 0..8 {
+    map.doors["d{n}"] = Door { path: any_path(edit rng, map), at: 1 }
+  }
+
+  map.paths["street"] = street
+  map
+}
+
+test "the branches that a rerouting keeps hold up just the doors that they should" (seed: u64) {
+  var rng = random.new(seed)
+  register = revisions.revise(any_street(edit rng), Register.empty(), []).register
+  if register.entries.is_empty() { return }
+  for _ in 0..10 {
+    var map = any_street(edit rng)
+    for n in 0..12 {
+      if rng.below(4) == 0 { close(edit map, "p{n}") }
+    }
+
+    expect checked_rerouting(map, register, [], ["E"]) is not none
   }
 }
 

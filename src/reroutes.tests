@@ -1,5 +1,5 @@
 import ./revisions { Refusal }
-import ./samples { close, code, put_door, put_path, sample_map, sample_register }
+import ./samples { close, code, put_door, put_path, register_text, sample_map, sample_register }
 
 fn rerouted(map: PathMap, words: Str, approved: Str = "") -> Rerouted {
   given = Set.of(words.words().map(word => Scope.read(word) else panic("{word} is a scope")))
@@ -92,6 +92,21 @@ test "a closed branch that's kept can be out of order with a working one" {
   ])
 }
 
+test "a branch that's kept can move a new sign into the gap of one that was kept earlier" {
+  var map = sample_map()
+  for door in ["Baraka", "Chebet"] { _ = map.doors.swap_remove(door) }
+  put_path(edit map, "Market Lane", [("bus stop", 0), ("well", 60), ("clinic", 90)])
+  for path in ["Well Way", "Goat Track"] { put_path(edit map, path, [("well", 0)]) }
+  close(edit map, "Clinic Path")
+  put_door(edit map, "Faraji", "Market Lane", 3)
+  put_door(edit map, "Amina", "Goat Track", 3)
+
+  // Goat Track is level with KB-1-3, and goes after it until KB-1-2 is kept for Faraji.
+  previous = Register.read(register_text + "KB-1-3,active,,Well Way,well,up\n")
+  expect revise(map, previous, [], Set.of([Scope.entrance("KB")])).kept?.get(code("KB-1/1"))
+    == :would_wait(:next_to_unplaced(code("KB-1-1")))
+}
+
 test "an approval beside a rerouting is refused for the usual reasons" {
   map = without_market_lane()
   expect rerouted(map, "KB", approved: "KB-9") fails Refusal.unknown_code(_)
@@ -102,4 +117,22 @@ test "an approval beside a rerouting is refused for the usual reasons" {
   )
   expect rerouted(map, "KB", approved: "KB-1-2") fails Refusal.branch_in_use(_, _)
   expect rerouted(map, "KB-1-1/1", approved: "KB-1-1").retired() == "KB-1-1 KB-1-1/1"
+}
+
+test "an approved branch holds nothing up, even if it's refused for a door that's kept" {
+  var map = sample_map()
+  _ = map.doors.swap_remove("Faraji")
+  put_path(edit map, "Market Lane", [("bus stop", 0), ("pump", 40), ("well", 60)])
+  put_path(edit map, "Well Way", [("well", 0)])
+  put_door(edit map, "Juma", "Well Way", 3)
+  previous =
+    Register.read(register_text.replace("KB-1-2/1,", "KB-1-2/0N,active,Juma,,,\nKB-1-2/1,"))
+  _ = revise(map, previous, [code("KB-1-2")], Set.of([
+    Scope.entrance("KB"),
+  ])) catch Refusal(refusal) {
+    expect refusal == :branch_in_use(code("KB-1-2"), user: code("KB-1-2/1"))
+    return
+  }
+
+  panic("Faraji's code still uses the branch")
 }
