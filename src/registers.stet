@@ -100,22 +100,6 @@ pub spec fn Register.has_code(self, door: Name) -> Bool {
   any _, entry in @entries { is_current_for(entry, door) }
 }
 
-// Returns the active code of each door that has one.
-pub fn Register.door_codes(self) -> Map<Name, Code> {
-  claim every door, code in result {
-    @entries.get(code) is some(entry) and is_current_for(entry, door)
-  }
-
-  claim every door: Name { result.has(door) == @has_code(door) }
-
-  var codes = Map<Name, Code>()
-  for code, entry in @entries {
-    if entry.status == :active and entry.place is :door(door) { codes[door] = code }
-  }
-
-  codes
-}
-
 // Follows a door's retired code to that door and its active code, if it has one.
 pub fn Register.successor(self, code: Code) -> (Name, Code)? {
   claim (result is not none)
@@ -127,7 +111,11 @@ pub fn Register.successor(self, code: Code) -> (Name, Code)? {
   }
 
   Entry { place: :door(door), status: :retired } = try @entries.get(code) else return none
-  (door, try @door_codes().get(door))
+  for current, entry in @entries {
+    if entry.status == :active and entry.place == :door(door) { return (door, current) }
+  }
+
+  none
 }
 
 pub fn Register.sorted_codes(self) -> List<Code> {

@@ -9,8 +9,8 @@ import ./walks { Fault }
 
 pub fn of(previous: Register, revision: Revision, kept: Map<Code, Hold>? = none) -> Text {
   var issued = List<Text>(), retired = List<Text>(), misleading = List<Text>(), held = List<Text>()
-  old_codes = previous.door_codes()
-  new_codes = revision.register.door_codes()
+  old_codes = codes_only_in(previous, revision.register)
+  new_codes = codes_only_in(revision.register, previous)
   for code in revision.register.sorted_codes() {
     entry = revision.register.entry(code)
     sign = "{code}  {describe_place(entry.place)}"
@@ -37,6 +37,18 @@ pub fn of(previous: Register, revision: Revision, kept: Map<Code, Hold>? = none)
   ]
 
   sections.join("")
+}
+
+// Returns each door's code that's active in the first register and not in the other.
+fn codes_only_in(register: Register, other: Register) -> Map<Name, Code> {
+  var codes = Map<Name, Code>()
+  for code, entry in register.entries {
+    if entry.status == :active and entry.place is :door(door) and not other.is_active(code) {
+      codes[door] = code
+    }
+  }
+
+  codes
 }
 
 // Names a door's code on the other side of this run, if it has one there.
