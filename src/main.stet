@@ -93,27 +93,35 @@ fn main() -> u8 {
 fn run(command: Command) {
   proved require if command is :update(_, _, options) { options.preview == (options.out is none) }
 
-  // From file to file, an update keeps every code. With no rerouting, it retires just those on the
-  // command line. Rerouting adds only signs that it covers on the given map, and leaves no door
-  // without a code.
+  // From file to file, an update with no rerouting keeps every code, and retires just those on the
+  // command line.
   claim before save(_, checked) {
-    if command is :update(map_file, previous, options) {
+    if command is :update(_, previous, options) and options.reroute.is_empty() {
       any io.read_text(file, _) returned text {
         file == previous.path()
           and Register.read(text) returns was
-          and (not options.reroute.is_empty()
-            or revisions.honors(Register.read(checked.csv), was, options.approve))
-          and any io.read_text(other_file, _) returned map_text {
-            other_file == map_file.path()
-              and PathMap.read(map_text) returns map
-              and reroutes.honors(
-                Register.read(checked.csv),
-                map,
-                was,
-                options.approve,
-                Set.of(options.reroute),
-              )
-          }
+          and revisions.honors(Register.read(checked.csv), was, options.approve)
+      }
+    }
+  }
+
+  // Rerouting adds only signs that it covers on the given map, and leaves no door without a code.
+  claim before save(_, checked) {
+    if command is :update(map_file, previous, options) {
+      any io.read_text(file, _) returned text {
+        any io.read_text(other_file, _) returned map_text {
+          file == previous.path()
+            and other_file == map_file.path()
+            and Register.read(text) returns was
+            and PathMap.read(map_text) returns map
+            and reroutes.honors(
+              Register.read(checked.csv),
+              map,
+              was,
+              options.approve,
+              Set.of(options.reroute),
+            )
+        }
       }
     }
   }
@@ -181,6 +189,14 @@ fn print_directions(map_file: Path, register_file: Path, code: Code) {
 }
 
 fn draft(map_file: Path, previous: Register, approved: [Code], rerouted: Set<Scope>) -> Draft {
+  claim if succeeds {
+    any io.read_text(file, _) returned text {
+      file == map_file
+        and PathMap.read(text) returns map
+        and reroutes.honors(Register.read(result.register.csv), map, previous, approved, rerouted)
+    }
+  }
+
   map_text = read(map_file)
   map = parse_map(map_text)
   reroutes.Rerouted { revision, kept } = reroutes.revise(

@@ -59,6 +59,16 @@ pub fn revise(
     }
   }
 
+  // A covered door either loses its old code, or is listed as keeping it.
+  claim if succeeds {
+    every code, _ in previous.entries {
+      if code.kind == :door and scopes.covers(map, previous, rerouted, code) {
+        not result.revision.register.is_active(code)
+          or (result.kept is some(kept) and kept.has(code))
+      }
+    }
+  }
+
   if rerouted.is_empty() {
     return Rerouted { revision: revisions.revise(map, previous, approved), kept: none }
   }
@@ -68,6 +78,12 @@ pub fn revise(
   Rerouted { revision: revisions.revise(map, previous, approved + retiring.keys()), kept }
 }
 
+spec fn is_off_the_map(map: PathMap, register: Register, code: Code) -> Bool {
+  register.entries.get(code) is some(entry)
+    and entry.place is :door(door)
+    and not map.doors.has(door)
+}
+
 // Returns the covered signs that can be retired, and the doors that keep their codes.
 fn sort_out(
   map: PathMap,
@@ -75,6 +91,18 @@ fn sort_out(
   approved: [Code],
   covered: Set<Code>,
 ) -> (Set<Code>, Map<Code, Hold>) {
+  claim if succeeds {
+    every code in result.0 {
+      covered.has(code) and not is_off_the_map(map, previous, code)
+    }
+  }
+
+  claim if succeeds {
+    every code in covered {
+      code.kind == :branch or approved.has(code) or result.0.has(code) or result.1.has(code)
+    }
+  }
+
   // The first round takes every covered sign to be retired.
   trial = revisions.with_retirements(previous, approved + covered.keys())
   numbered = numbering.number(map, trial, walks.misleading_signs(map, trial))
@@ -82,6 +110,10 @@ fn sort_out(
   by_name = Set.of(approved)
   var retiring = Set<Code>(), kept = Map<Code, Hold>(), moving = Map<Name, Code>()
   for code in covered {
+    invariant every done in covered {
+      _rest.has(done) or approved.has(done) or retiring.has(done) or kept.has(done)
+    }
+
     if by_name.has(code) { continue }
     if previous.entry(code).place is :door(door) {
       if not map.doors.has(door) {
@@ -103,6 +135,11 @@ fn sort_out(
   var waits = Waits(map, trial, numbered.issued, moving)
   var held = kept.keys(), needed = Set<Code>()
   while not held.is_empty() {
+    invariant every code in held { kept.has(code) }
+    invariant every code in covered {
+      code.kind == :branch or approved.has(code) or retiring.has(code) or kept.has(code)
+    }
+
     branches = branches_toward(held, edit needed).filter(branch => retiring.has(branch))
     staying = held + branches
     for code in staying { _ = retiring.swap_remove(code) }
@@ -117,6 +154,8 @@ fn sort_out(
 
 // Returns the branches that these codes lead through, except those already `found`.
 fn branches_toward(doors: [Code], edit found: Set<Code>) -> List<Code> {
+  claim every branch in result { branch.kind == :branch }
+
   var branches = List<Code>()
   for door in doors {
     var route = copy door.route

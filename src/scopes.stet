@@ -27,6 +27,7 @@ pub Scope is FromText {
 
 // The code is one of the scopes, or its route starts at one or takes one.
 spec fn is_within(scopes: Set<Scope>, code: Code) -> Bool {
+  claim if result { not scopes.is_empty() }
   decreases code.route.turns.size
 
   if scopes.has(:sign(code)) { return true }
