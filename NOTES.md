@@ -60,7 +60,8 @@
   off the map. Each later one puts back, all at once, the signs that have been kept so far. A door
   that's kept stays kept, and the report gives its reason from the round that first held it up.
 - An approved code is never kept. The run saves, or is refused, as if every covered code that isn't
-  kept had been approved too.
+  kept had been approved too. If a code that's neither covered nor approved uses an approved branch,
+  the refusal names that code, since no waits can be judged.
 - The report only pairs a door's codes if it loses one and gets the other in the same run.
 - A preview has no `--out`, so it can't tell whether the real run's file is free or can be written.
 - `directions` follows a door's retired code to the active code of the door with that name. It

@@ -42,9 +42,41 @@ Always update from the newest register, since it's the only record of what's pai
 `--out`, an update makes the same checks and prints the same report, but saves nothing.
 
 The exit code is 0 on success, even if signs mislead or doors wait. It's 1 for a mistake in the map,
-the register or an approval, or a code with no directions, 2 for a wrong command line or a file that
-can't be read or written, and 3 if the old reader objects. It's 101 if the program fails one of its
-own checks, or Python crashes.
+the register, an approval or a rerouting, or a code with no directions, 2 for a wrong command line or
+a file that can't be read or written, and 3 if the old reader objects. It's 101 if the program fails
+one of its own checks, or Python crashes.
+
+## Rerouting
+`--reroute CODE` approves every misleading sign at that code or beyond it, which are called *covered*.
+CODE is a door's, a branch's or an entrance's name, and has to be in the register. KB-1 covers KB-1/2
+and KB-1-2/7, but not KB-10 or KB-1N. The option can be repeated, and `--approve` works beside it.
+
+    out/doorcodes update sample/later.json first.csv --reroute KB-1 --preview
+
+    Preview: nothing is saved, so paint nothing yet.
+    Signs to paint: 3
+      ...
+    Signs to paint out: 2
+      KB-1-1  up Pump Alley from pump
+      KB-1-1/1  door Chebet (now RW-1-1/1)
+    ...
+    Doors that keep their old code: 3
+      KB-1/1  door Amina: no open route leads there
+      ...
+
+A covered door keeps its old code if it's off the map, or would have to wait for a new one. So do the
+branches that lead to it. Those signs can hold up other covered doors, which then keep their codes
+too. An approved code is never kept, so approving a door that has gone for good can free the others.
+
+An old address still leads to its door, however many times the code has changed:
+
+    out/doorcodes directions sample/later.json second.csv KB-1-1/1
+
+    KB-1-1/1 is retired. Chebet now has RW-1-1/1.
+    Start at entrance RW, at railway.
+    ...
+
+If the door's active code is misleading, there are no directions, and the error gives both codes.
 
 ## When a door waits
 A door waits for its code if no open route reaches it, or if its sign, or that of a new branch on the
@@ -82,6 +114,10 @@ room for another door.
   it in the register too, before the update. Otherwise the old name counts as gone and the other as
   new, even if they differ by a space. A renamed door usually waits next to its old code, but it can
   get a second one with no approval, as when it has moved too, or is level with another door.
+- **Old and new codes are matched by the door's name.** If a name passes to another door, `directions`
+  follows the first door's retired codes to that one. So give a new door a new name, and when you
+  rename one, do so in its retired rows too.
+- **A preview doesn't try the save,** so the real run can still fail on its `--out`.
 - **A consistent register is taken on trust.** If it's stale, or has lost rows, its missing codes are
   given out again, retired or not.
 - **The register has no positions,** so only its code says where an unplaced sign stands. If a door
@@ -89,21 +125,28 @@ room for another door.
   it. So bring such a sign back to the map, or retire it, before you add doors on that branch.
 
 ## How sure it is
-**Proved,** for any map, register and approvals:
-- An update keeps every code that it read, for the same door or branch. It retires just those that
-  the mapper approved, and a retired one stays retired, so it's never reused.
+**Proved,** for any map, register, approvals and rerouting:
+- An update keeps every code that it read, for the same door or branch. It retires those given to
+  `--approve`, and no others unless `--reroute` covers them. A retired one stays retired, so it's
+  never reused.
+- Rerouting never retires a sign that still works, and never leaves a door without a code, on the map
+  or off it. Each covered door loses its old code, or is found to keep it. Which of the two is only
+  tested.
 - No door has two active codes, and no active code leads past a retired sign. Every branch that a code
   names is in the register, so none is issued a second time.
 - The signs found to be misleading are exactly the active ones that a walker can't follow, along open
   paths and past active signs, to their door or branch.
 - An approval is only refused if its code is unknown, is a branch that an unapproved code still uses,
   or belongs to a door that's on the map. That such a door couldn't get a new code is only tested.
+  Here the codes that a rerouting goes to retire count as approved.
 - Given the signs along a branch, the labels fitted among them are free, in walking order, and never
   in a gap that holds an unplaced sign. A sign is only held up by the lowest unplaced one in its gap,
   or by one short of it and one beyond it that are out of order. Gathering those signs and choosing
   the branch aren't proved, so the result is checked, as below.
 - Only a register that the old reader has checked is saved. The save refuses a file that holds
-  anything else, and the report only comes after it.
+  anything else, and a real run's report only comes after it.
+- A preview changes no file. It prints its first line, and then the report of a register that has
+  passed the same checks as one that's saved.
 
 **Checked on every run.** These checks are proved to let nothing else through, and to come before the
 save. That a run passes them is only tested. One that doesn't saves nothing, and exits with 101, or
@@ -124,8 +167,13 @@ with 3 if it's the old reader that objects.
 - The choice of approaches, and that a door only waits for one of the reasons above. Random histories
   and random registers of small maps are compared with a plain model, and first registers with the
   old writer's.
-- The printed report, whose four lists are checked on those random maps too.
+- Which covered doors and branches are kept, and why, and that a rerouting is only refused for an
+  unknown code or for an approval beside it. Random maps are compared with a plain model, which makes
+  a whole update for each round of waits.
+- The printed report, whose lists and pairs of codes are checked on those random maps too, and that a
+  preview's is the same as the real run's.
 - That a save is all or nothing, even in a power cut or beside another run.
-- The Python module, and the directions that it gives.
+- The Python module, and the directions that it gives, for an active code or a retired one.
 
-An update of 120,000 doors on 5,000 paths takes 4 to 8 seconds, and about 680 MB.
+An update of 120,000 doors on 5,000 paths takes 4 to 8 seconds, and about 680 MB. Rerouting half of
+them takes about twice as long, and 1.4 GB.
