@@ -1,5 +1,11 @@
 # Notes
 
+## Open questions
+- Should `--rename` refuse a name that's only in retired rows? Those may be the same door's, missed in
+  an edit by hand, or those of a door that has gone. The register can't tell, and the ticket lists no
+  such refusal, so it's allowed. Those retired codes then lead to the renamed door, as they would to a
+  new door of that name, and they follow it through later renames.
+
 ## Rules that must always hold
 1. A painted code never changes without the mapper's approval, by `--approve` or `--reroute`.
 2. A retired code is never reused.
@@ -17,14 +23,25 @@
     misleading, and at or beyond a code or an entrance that was given to `--reroute`.
 11. Rerouting never leaves a door without a code, on the map or off it.
 12. A preview changes no file, and shows just what the real run would do.
+13. A renamed door's old addresses still lead to it.
+14. A rename changes only the name in that door's rows.
 
 ## Other rules
 - A sign is a door's code or a branch's, and the rules hold for both. Doors and branches are ordered
   separately.
 - Every active code counts as painted, and only an approval retires one. A sign whose place has left
   the map is listed as misleading until then.
-- There are no ids. To rename a door, a path or a junction, the mapper renames it in the register
-  too. Otherwise the old name counts as gone, and the other as new.
+- There are no ids, so a door's rows are those with its name. The mapper renames a door by `--rename`,
+  and a path or a junction by editing the register. Otherwise the old name counts as gone, and the
+  other as new.
+- A run's renames are made all at once, before anything else, so doors can swap names. Each CODE has
+  to be active in the register that's read, and the report lists that code even if the run retires it.
+- By rule 8, a rename is refused if another door with an active code would have the same name. That
+  holds even if that door's code is approved or rerouted in the same run.
+- Giving a door the name that it already has is checked like any rename. So it's refused if that name
+  isn't on the map, or if the code is given another name too. The same rename given twice counts once.
+- If a renamed door's old name is still on the map, and no other door is renamed to it, it's a new
+  door's, which gets a code or waits like any other.
 - A register that's consistent is taken on trust.
 - Walking order is for each branch, not for the whole path. After a detour, a path can have KB-1-1/1,
   RW-1-1/1 and KB-1-1/2 in a row.
