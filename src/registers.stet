@@ -85,6 +85,10 @@ pub fn Place.kind(self) -> Kind {
   }
 }
 
+pub fn Place.with_name(self, new_names: Map<Name, Name>) -> Place {
+  if self is :door(door) and new_names.get(door) is some(name) { :door(name) } else { self }
+}
+
 pub fn Register.empty() -> Register { Register { entries: Map(), coded_doors: Set() } }
 
 pub fn Register.entry(self, code: Code) -> read Entry {
@@ -157,6 +161,18 @@ pub fn Register.retire(edit self, codes: Set<Code>) {
     if entry.status == :active and entry.place is :door(door) { _ = @coded_doors.swap_remove(door) }
     entry.status = :retired
   }
+}
+
+// Returns the register as it would be if these doors had always had their new names.
+pub fn Register.with_names(self, new_names: Map<Name, Name>) -> Register {
+  var entries = Map<Code, Entry>(), coded_doors = Set<Name>()
+  for code, entry in @entries {
+    place = entry.place.with_name(new_names)
+    if entry.status == :active and place is :door(door) { coded_doors.add(door) }
+    entries[code] = Entry { place, status: entry.status }
+  }
+
+  Register { entries, coded_doors }
 }
 
 pub fn Register.read(text: Str) -> Register {

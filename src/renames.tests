@@ -1,0 +1,84 @@
+import ./samples { code, put_door, register_text, sample_map }
+
+// Amina and Baraka have each had another code, and Imani has gone.
+const history = register_text + """
+  KB-1/3,retired,Amina,,,
+  KB-1/4,retired,Baraka,,,
+  KB-1/5,retired,Imani,,,
+
+  """
+
+// Zawadi and Imani are on the map, with no active code.
+fn renamed(words: Str) -> Renamed {
+  var map = sample_map()
+  for door in ["Zawadi", "Imani"] { put_door(edit map, door, "Market Lane", 10) }
+  given = words.words().map(word => Rename.read(word) else panic("{word} is a rename"))
+  apply(map, Register.read(history), given)
+}
+
+fn has_rows(result: Renamed, text: Str) -> Bool {
+  expected = Register.read(text)
+  result.register.entries == expected.entries
+    and result.register.coded_doors == expected.coded_doors
+}
+
+expect Rename.read("KB-1/1= Duka, Bei=Poa")
+  == Rename { code: code("KB-1/1"), name: " Duka, Bei=Poa" }
+
+expect Rename.read(each("", "KB-1/1", "KB-1/1=", "=Zawadi", "Amina=Zawadi", "KB=Zawadi")) is none
+expect Rename.read(each("KB-1/1 =Zawadi", "KB-1/1=Za\nwadi")) is none
+
+test "a door is renamed in all of its rows, and no others" {
+  result =
+    renamed(each("KB-1/1=Zawadi", "KB-1/1=Zawadi KB-1/1=Zawadi", "KB-1/2=Baraka KB-1/1=Zawadi"))
+  expect has_rows(result, history.replace("Amina", "Zawadi"))
+  expect result.old_names is some(names)
+    and names.entry_list().map(it => "{it.key} {it.value}") == ["KB-1/1 Amina"]
+}
+
+test "a door that's given its own name is left alone" {
+  result = renamed("KB-1/1=Amina")
+  expect has_rows(result, history) and result.old_names is some(names) and names.is_empty()
+  expect has_rows(renamed(""), history) and renamed("").old_names is none
+}
+
+test "doors can swap names, or pass one on, in either order" {
+  swapped = history.replace("Amina", "?").replace("Baraka", "Amina").replace("?", "Baraka")
+  expect has_rows(
+    renamed(each("KB-1/1=Baraka KB-1/2=Amina", "KB-1/2=Amina KB-1/1=Baraka")),
+    swapped,
+  )
+
+  passed = history.replace("Baraka", "Zawadi").replace("Amina", "Baraka")
+  expect has_rows(
+    renamed(each("KB-1/1=Baraka KB-1/2=Zawadi", "KB-1/2=Zawadi KB-1/1=Baraka")),
+    passed,
+  )
+}
+
+test "a name that's only in retired rows is free" {
+  expect has_rows(renamed("KB-1/1=Imani"), history.replace("Amina", "Imani"))
+}
+
+// These are an unknown code, a branch's and a retired one.
+expect renamed("{each("KB-1/9", "KB-1", "KB-1/3")}=Zawadi") fails BadRename {
+  objection: :not_an_active_door,
+  ..,
+}
+
+expect renamed("KB-1/1=zawadi") fails BadRename { objection: :not_on_the_map, .. }
+
+expect renamed("KB-1/1=Zawadi KB-1/1={each("Imani", "Amina")}") fails BadRename {
+  objection: :second_name("Zawadi"),
+  ..,
+}
+
+test "no two doors with active codes get the same name" {
+  words = each("KB-1/1=Baraka", "KB-1/2=Baraka KB-1/1=Baraka", "KB-1/2=Zawadi KB-1/1=Zawadi")
+  _ = renamed(words) catch BadRename(e) {
+    expect e.rename.code == code("KB-1/1") and e.objection == :name_taken(code("KB-1/2"))
+    return
+  }
+
+  panic("the rename should have been refused")
+}
