@@ -6,6 +6,7 @@ import ./codes { Code }
 import ./legacy { CheckedRegister, Legacy, NoDirections }
 import ./maps { PathMap }
 import ./registers { Register }
+import ./renames { Rename, Renamed }
 import ./report
 import ./reroutes
 import ./revisions { Refusal }
@@ -26,13 +27,17 @@ data Update {
   preview: Bool,         // in place of --out, print the report and save nothing
   approve: List<Code>,   // retire this painted code, and give its door a new one
   reroute: List<Scope>,  // approve the misleading signs at or beyond this code or entrance
+  rename: List<Rename>,  // the door with this active code is now called NAME, as on the map
 }
 
 Command is cli.Cli
 Start is cli.Cli { out as "-o --out FILE" }
 
 Update is cli.Cli {
-  out as "-o --out FILE", approve as "--approve CODE", reroute as "--reroute CODE"
+  out as "-o --out FILE",
+  approve as "--approve CODE",
+  reroute as "--reroute CODE",
+  rename as "--rename CODE=NAME"
 }
 
 table Cause  | exit_code: u8 {
@@ -63,7 +68,7 @@ claim before save(_, checked) {
 }
 
 // A report, even a preview's, is of a revision that has passed every check.
-claim before report.of(previous, reported, _) {
+claim before report.of(previous, reported, _, _) {
   last revisions.revise(_, was, _) returned revision
     and last legacy.check(_, given) returned _
     and identical(was, previous)
@@ -96,11 +101,16 @@ fn run(command: Command) {
   // From file to file, an update with no rerouting keeps every code, and retires just those on the
   // command line.
   claim before save(_, checked) {
-    if command is :update(_, previous, options) and options.reroute.is_empty() {
+    if command is :update(map_file, previous, options) and options.reroute.is_empty() {
       any io.read_text(file, _) returned text {
-        file == previous.path()
-          and Register.read(text) returns was
-          and revisions.honors(Register.read(checked.csv), was, options.approve)
+        any io.read_text(other_file, _) returned map_text {
+          file == previous.path()
+            and other_file == map_file.path()
+            and Register.read(text) returns was
+            and PathMap.read(map_text) returns map
+            and renames.apply(map, was, options.rename) returns renamed
+            and revisions.honors(Register.read(checked.csv), renamed.register, options.approve)
+        }
       }
     }
   }
@@ -114,10 +124,11 @@ fn run(command: Command) {
             and other_file == map_file.path()
             and Register.read(text) returns was
             and PathMap.read(map_text) returns map
+            and renames.apply(map, was, options.rename) returns renamed
             and reroutes.honors(
               Register.read(checked.csv),
               map,
-              was,
+              renamed.register,
               options.approve,
               Set.of(options.reroute),
             )
@@ -130,7 +141,7 @@ fn run(command: Command) {
   // its heading.
   claim before io.write_stdout(text) {
     command is :directions(_, _, _)
-      or last report.of(_, _, _) returned lines
+      or last report.of(_, _, _, _) returned lines
         and if is_preview(command) {
           text == (preview_heading + lines).bytes
         } else {
@@ -145,13 +156,14 @@ fn run(command: Command) {
 
   match command {
     :start(map, options) =>
-      save_and_report(options.out.path(), draft(map.path(), Register.empty(), [], Set()))
+      save_and_report(options.out.path(), draft(map.path(), Register.empty(), [], Set(), []))
     :update(map, previous, options) => {
       next = draft(
         map.path(),
         parse_register(read(previous.path())),
         options.approve,
         Set.of(options.reroute),
+        options.rename,
       )
       if options.out is some(out) { save_and_report(out.path(), next) } else { print_preview(next) }
     }
@@ -188,19 +200,36 @@ fn print_directions(map_file: Path, register_file: Path, code: Code) {
   }
 }
 
-fn draft(map_file: Path, previous: Register, approved: [Code], rerouted: Set<Scope>) -> Draft {
+fn draft(
+  map_file: Path,
+  take previous: Register,
+  approved: [Code],
+  rerouted: Set<Scope>,
+  renaming: [Rename],
+) -> Draft {
   claim if succeeds {
     any io.read_text(file, _) returned text {
       file == map_file
         and PathMap.read(text) returns map
-        and reroutes.honors(Register.read(result.register.csv), map, previous, approved, rerouted)
+        and renames.apply(map, previous, renaming) returns renamed
+        and reroutes.honors(
+          Register.read(result.register.csv),
+          map,
+          renamed.register,
+          approved,
+          rerouted,
+        )
     }
   }
 
   map_text = read(map_file)
   map = parse_map(map_text)
+  Renamed { register, old_names } = renames.apply(map, previous, renaming) catch e {
+    fail Failure { cause: :bad_input, message: report.describe_bad_rename(e) }
+  }
+
   reroutes.Rerouted { revision, kept } = reroutes.revise(
-    map, previous, approved, rerouted,
+    map, register, approved, rerouted,
   ) catch e {
     message = match e {
       Refusal(refusal) => report.describe_refusal(refusal)
@@ -217,7 +246,7 @@ fn draft(map_file: Path, previous: Register, approved: [Code], rerouted: Set<Sco
     }
   }
 
-  Draft { register: checked, report: report.of(previous, revision, kept) }
+  Draft { register: checked, report: report.of(register, revision, kept, old_names) }
 }
 
 fn save_and_report(out: Path, next: Draft) {

@@ -3,17 +3,28 @@ import ./codes { Code }
 import ./maps { Name }
 import ./numbering { Obstacle }
 import ./registers { Place, Register }
+import ./renames { BadRename }
 import ./reroutes { Hold }
 import ./revisions { Refusal, Revision }
 import ./walks { Fault }
 
-pub fn of(previous: Register, revision: Revision, kept: Map<Code, Hold>? = none) -> Text {
+pub fn of(
+  previous: Register,
+  revision: Revision,
+  kept: Map<Code, Hold>? = none,
+  old_names: Map<Code, Name>? = none,
+) -> Text {
+  var renamed = List<Text>()
   var issued = List<Text>(), retired = List<Text>(), misleading = List<Text>(), held = List<Text>()
   old_codes = codes_only_in(previous, revision.register)
   new_codes = codes_only_in(revision.register, previous)
   for code in revision.register.sorted_codes() {
     entry = revision.register.entry(code)
     sign = "{code}  {describe_place(entry.place)}"
+    if old_names?.get(code) is some(old_name) and entry.place is :door(door) {
+      renamed.push("{code}  door {old_name} is now {door}")
+    }
+
     if not previous.entries.has(code) { issued.push(sign + pairing("was", old_codes, entry.place)) }
     if entry.status == :retired and previous.is_active(code) {
       retired.push(sign + pairing("now", new_codes, entry.place))
@@ -29,6 +40,7 @@ pub fn of(previous: Register, revision: Revision, kept: Map<Code, Hold>? = none)
   waiting =
     revision.waiting.map((door, obstacle) => "{door}: {describe_obstacle(obstacle)}").sorted()
   sections = [
+    if old_names is none { "" } else { section("Doors renamed", renamed) },
     section("Signs to paint", issued),
     section("Signs to paint out", retired),
     section("Misleading signs", misleading),
@@ -69,6 +81,18 @@ pub fn describe_refusal(refusal: Refusal) -> Text {
     :door_left_without(code, door, obstacle) =>
       "can't retire {code}: {door} would have no code, since {describe_obstacle(obstacle)}"
   }
+}
+
+pub fn describe_bad_rename(bad: BadRename) -> Text {
+  name = bad.rename.name
+  reason = match bad.objection {
+    :not_an_active_door => "it isn't an active door's code"
+    :not_on_the_map => "{name} isn't a door on the map"
+    :second_name(first) => "it's given two names, {first} and {name}"
+    :name_taken(holder) => "the door at {holder} would be called {name} too"
+  }
+
+  "can't rename {bad.rename.code}: {reason}"
 }
 
 fn describe_place(place: Place) -> Text {
