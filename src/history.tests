@@ -8,6 +8,7 @@ import ./legacy { Legacy }
 import ./maps { Door, Footpath, Metres, Name, PathMap, Position }
 import ./model { can_walk, last_stretch }
 import ./registers { Branch, Heading, Place, Register }
+import ./renames { BadRename, Rename }
 import ./report
 import ./reroutes { Hold }
 import ./revisions { Refusal, Revision }
@@ -485,6 +486,84 @@ test "the branches that a rerouting keeps hold up just the doors that they shoul
     }
 
     expect checked_rerouting(map, register, [], ["E"]) is not none
+  }
+}
+
+// Renames doors as a mapper would in a text editor. That gives none if the ticket refuses a rename,
+// or if the register can't be read afterward.
+fn renamed_by_hand(map: PathMap, register: Register, given: [Rename]) -> Register? {
+  var text = register.to_csv()
+  for rename in given {
+    (door, _) = try door_codes(register)
+      .map((door, code) => (door, code))
+      .first_where(pair => pair.1 == rename.code)
+    if not map.doors.has(rename.name)
+        or given.any(other => other.code == rename.code and other.name != rename.name) {
+      return none
+    }
+
+    // The mark keeps a later rename from changing these rows again.
+    text = text.replace(",{door},", ",*{rename.name},")
+  }
+
+  Register.read(text.replace("*", "")) catch _ { none }
+}
+
+// Passes names around among a few doors, brings in some new ones, and sometimes makes a slip.
+fn any_renames(edit rng: Rng, edit map: PathMap, register: Register) -> List<Rename> {
+  var chosen = door_codes(register), given = List<Rename>()
+  chosen.retain((door, _) => map.doors.has(door) and rng.below(4) == 0)
+  var names = chosen.keys()
+  rng.shuffle(edit names)
+  for at, code in chosen.values() {
+    name: Name = if rng.below(3) == 0 { "n{rng.below(30)}" } else { names[at] }
+    map.doors[name] = map.doors.get(names[at]) else panic("it's on the map")
+    given.push(Rename { code, name })
+  }
+
+  if rng.below(3) == 0 and rng.choice(register.entries.keys()) is some(code) {
+    given.push(Rename { code, name: "d{rng.below(60)}" })
+  }
+
+  rng.shuffle(edit given)
+  given
+}
+
+test "renames give what a mapper would type by hand, and old addresses follow them" (seed: u64) {
+  var rng = random.new(seed), map = any_map(edit rng), register = Register.empty()
+  for _ in 0..20 { put_door(edit rng, edit map) }
+  for _ in 0..8 {
+    given = any_renames(edit rng, edit map, register)
+    expected = renamed_by_hand(map, register, given) else {
+      expect renames.apply(map, register, given) fails BadRename { .. }
+      continue
+    }
+
+    renamed = renames.apply(map, register, given)
+    expect renamed.register == expected
+    revision = checked_revision(map, expected, any_approvals(edit rng, register))
+      else checked_revision(map, expected, [])
+      else panic("with no approvals, there's nothing to refuse")
+
+    now = revision.register
+    for rename in given {
+      current = door_codes(now).get(rename.name) else panic("a renamed door has a code")
+      for code, was in register.entries {
+        if was.place != register.entry(rename.code).place { continue }
+        expect code == current or now.successor(code) == (rename.name, current)
+      }
+    }
+
+    if not given.is_empty() {
+      text = report.of(expected, revision, old_names: renamed.old_names)
+      expect listed(text, "Doors renamed") == codes_where(
+        register,
+        code => register.is_active(code) and register.entry(code) != expected.entry(code),
+      )
+    }
+
+    register = now
+    for _ in 0..3 { change(edit rng, edit map) }
   }
 }
 

@@ -446,6 +446,10 @@ test "a rerouting that covers nothing only adds an empty list" with scenarios {
 
 fn with_zawadi() -> PathMap { PathMap.read(map_text.replace("Amina", "Zawadi")) }
 
+fn swap_names(text: Str) -> Text {
+  text.replace("Amina", "?").replace("Chebet", "Amina").replace("?", "Chebet")
+}
+
 const empty_lists = """
   Signs to paint: 0
   Signs to paint out: 0
@@ -557,6 +561,22 @@ test "a renamed door that has moved misleads, and its old name can be a new door
 
       """
     expect update(map, "old --rename KB-1/1=Zawadi --out new") == CommandResult { stdout }
+  })
+}
+
+test "an update that swaps two names goes as if the doors had always had them" with scenarios {
+  with_tool(() => {
+    expect run_command("update map old -o second --approve KB-1/1").exit_code == 0
+    rows = read_file("second") else panic("it was saved")
+    write_file("edited", swap_names(rows))
+
+    map = PathMap.read(swap_names(each(map_text, later_text)))
+    options = each("", "--approve KB-1-1/1", "--reroute KB")
+    swaps = "--rename KB-1-1/1=Amina --rename KB-1/1N=Chebet"
+    renamed = "Doors renamed: 2\n  KB-1/1N  door Amina is now Chebet\n  KB-1-1/1  door Chebet is now Amina\n"
+    stdout = renamed + update(map, "edited {options} -o expected").stdout
+    expect update(map, "second {options} {swaps} -o new") == CommandResult { stdout }
+    expect read_file("new") == read_file("expected")
   })
 }
 
