@@ -137,6 +137,18 @@ fn run(command: Command) {
     }
   }
 
+  // A row's place only changes if its door is renamed, and that door's old addresses lead to it.
+  claim before save(_, checked) {
+    if command is :update(_, previous, options) {
+      any io.read_text(file, _) returned text {
+        file == previous.path()
+          and Register.read(text) returns was
+          and renames.honors(Register.read(checked.csv), was, options.rename)
+          and renames.keeps_old_addresses(Register.read(checked.csv), was, options.rename)
+      }
+    }
+  }
+
   // Nobody is told to paint a code until it's been saved. A preview prints the same report under
   // its heading.
   claim before io.write_stdout(text) {
@@ -222,6 +234,11 @@ fn draft(
     }
   }
 
+  claim if succeeds {
+    renames.honors(Register.read(result.register.csv), previous, renaming)
+      and renames.keeps_old_addresses(Register.read(result.register.csv), previous, renaming)
+  }
+
   map_text = read(map_file)
   map = parse_map(map_text)
   Renamed { register, old_names } = renames.apply(map, previous, renaming) catch e {
@@ -246,6 +263,12 @@ fn draft(
     }
   }
 
+  prove every rename in renaming {
+    map.doors.has(rename.name) and register.has_code(rename.name)
+  }
+
+  prove every rename in renaming { revision.register.has_code(rename.name) }
+  prove every rename in renaming { Register.read(checked.csv).has_code(rename.name) }
   Draft { register: checked, report: report.of(register, revision, kept, old_names) }
 }
 

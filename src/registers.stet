@@ -163,10 +163,41 @@ pub fn Register.retire(edit self, codes: Set<Code>) {
   }
 }
 
+// No two doors that have active codes would get the same name.
+pub spec fn Register.stays_distinct(self, new_names: Map<Name, Name>) -> Bool {
+  every code, entry in @entries {
+    every other_code, other in @entries {
+      if entry.status == :active
+          and other.status == :active
+          and entry.place is :door(_)
+          and entry.place.with_name(new_names) == other.place.with_name(new_names) {
+        code == other_code
+      }
+    }
+  }
+}
+
 // Returns the register as it would be if these doors had always had their new names.
 pub fn Register.with_names(self, new_names: Map<Name, Name>) -> Register {
+  proved require @stays_distinct(new_names)
+
+  claim every code: Code { result.entries.has(code) == @entries.has(code) }
+  claim every code, was in @entries {
+    result.entries.get(code) == Entry { place: was.place.with_name(new_names), status: was.status }
+  }
+
   var entries = Map<Code, Entry>(), coded_doors = Set<Name>()
   for code, entry in @entries {
+    invariant lists_coded_doors(coded_doors, entries)
+    invariant every other: Code {
+      entries.has(other) == (@entries.has(other) and not _rest.has(other))
+    }
+
+    invariant every done, now in entries {
+      @entries.get(done) is some(was)
+        and now == Entry { place: was.place.with_name(new_names), status: was.status }
+    }
+
     place = entry.place.with_name(new_names)
     if entry.status == :active and place is :door(door) { coded_doors.add(door) }
     entries[code] = Entry { place, status: entry.status }

@@ -2,7 +2,7 @@
 // goes as if each door had always had its new name.
 import ./codes { Code }
 import ./maps { Name, PathMap, is_name }
-import ./registers { Entry, Register }
+import ./registers { Entry, Place, Register }
 
 // The door with this active code is now called `name`.
 pub data Rename { code: Code, name: Name }
@@ -33,11 +33,98 @@ pub data BadRename { rename: Rename, objection: Objection }
 // rename.
 pub data Renamed { register: Register, old_names: Map<Code, Name>? }
 
+// The place is the door whose active code the rename gives.
+spec fn applies_to(rename: Rename, previous: Register, place: Place) -> Bool {
+  place is :door(_) and previous.entries.get(rename.code) == Entry { place, status: :active }
+}
+
+// Each of a renamed door's rows has its new name, and every other row stands for the same place.
+pub spec fn honors(now: Register, previous: Register, given: [Rename]) -> Bool {
+  every code, was in previous.entries {
+    now.entries.get(code) is some(entry)
+      and (every rename in given {
+        if applies_to(rename, previous, was.place) { entry.place == :door(rename.name) }
+      })
+      and (entry.place == was.place
+        or any rename in given { applies_to(rename, previous, was.place) })
+  }
+}
+
+// Every code that a renamed door has had still names it, and it has an active one. That's all that
+// `Register.successor` needs to follow a retired code there.
+pub spec fn keeps_old_addresses(now: Register, previous: Register, given: [Rename]) -> Bool {
+  every rename in given {
+    now.has_code(rename.name) and every code, was in previous.entries {
+      if applies_to(rename, previous, was.place) {
+        now.entries.get(code) is some(entry) and entry.place == :door(rename.name)
+      }
+    }
+  }
+}
+
+spec fn is_active_door(register: Register, code: Code) -> Bool {
+  register.is_active(code) and code.kind == :door
+}
+
+// The door with this active code would end up with the name, by a rename or for lack of one.
+spec fn would_be_called(previous: Register, given: [Rename], code: Code, name: Name) -> Bool {
+  given.has(Rename { code, name })
+    or (previous.entries.get(code) == Entry { place: :door(name), status: :active }
+      and every rename in given { rename.code != code })
+}
+
+// The objection is to one of the given renames, and what it says is true.
+spec fn is_grounded(bad: BadRename, map: PathMap, previous: Register, given: [Rename]) -> Bool {
+  Rename { code, name } = bad.rename
+  given.has(bad.rename) and match bad.objection {
+    :not_an_active_door => not is_active_door(previous, code)
+    :not_on_the_map => not map.doors.has(name)
+    :second_name(first) => first != name and given.has(Rename { code, name: first })
+    :name_taken(holder) => holder != code and would_be_called(previous, given, holder, name)
+  }
+}
+
+// `new_names` has just what the renames say, by each door's old name.
+spec fn lists_new_names(new_names: Map<Name, Name>, previous: Register, given: [Rename]) -> Bool {
+  (every rename in given {
+    previous.entries.get(rename.code) is some(Entry { place: :door(door), status: :active })
+      and new_names.get(door) == rename.name
+  })
+    and every door, _ in new_names {
+      any rename in given { applies_to(rename, previous, :door(door)) }
+    }
+}
+
 pub fn apply(map: PathMap, take previous: Register, given: [Rename]) -> Renamed {
+  claim if fails bad { is_grounded(bad, map, previous, given) }
+  claim if succeeds {
+    every rename in given {
+      is_active_door(previous, rename.code) and map.doors.has(rename.name)
+    }
+  }
+
+  claim if given.is_empty() { succeeds and identical(result.register, previous) }
+  claim if succeeds { honors(result.register, previous, given) }
+
+  claim if succeeds {
+    every rename in given { result.register.has_code(rename.name) }
+  }
+
+  // No code is added, dropped, retired or brought back.
+  claim if succeeds {
+    every code: Code {
+      result.register.entries.has(code) == previous.entries.has(code)
+        and result.register.is_active(code) == previous.is_active(code)
+    }
+  }
+
   if given.is_empty() { return Renamed { register: previous, old_names: none } }
 
   var new_names = Map<Name, Name>(), old_names = Map<Code, Name>()
-  for rename in given {
+  for at, rename in given {
+    invariant lists_new_names(new_names, previous, given[..at])
+    invariant every done in given[..at] { map.doors.has(done.name) }
+
     some(Entry { place: :door(door), status: :active }) = previous.entries.get(rename.code)
       else fail BadRename { rename, objection: :not_an_active_door }
     if not map.doors.has(rename.name) { fail BadRename { rename, objection: :not_on_the_map } }
@@ -56,14 +143,42 @@ pub fn apply(map: PathMap, take previous: Register, given: [Rename]) -> Renamed 
 // A door is known by its name, so two with the same one would be a door with two active codes. A
 // name is free if its door is renamed too, which lets doors swap.
 fn check_names_are_free(previous: Register, given: [Rename], new_names: Map<Name, Name>) {
+  proved require lists_new_names(new_names, previous, given)
+  claim if succeeds { previous.stays_distinct(new_names) }
+  claim if fails bad {
+    every map: PathMap { is_grounded(bad, map, previous, given) }
+  }
+
   var holders = Map<Name, Code>()
   for code, entry in previous.entries {
+    invariant every door, holder in holders {
+      previous.entries.get(holder) == Entry { place: :door(door), status: :active }
+        and not new_names.has(door)
+    }
+
+    invariant every done, found in previous.entries {
+      if not _rest.has(done)
+          and found.status == :active
+          and found.place is :door(door)
+          and not new_names.has(door) {
+        holders.get(door) == done
+      }
+    }
+
     if entry.status == :active and entry.place is :door(door) and not new_names.has(door) {
       holders[door] = code
     }
   }
 
-  for rename in given {
+  for at, rename in given {
+    invariant every name, holder in holders { would_be_called(previous, given, holder, name) }
+    invariant every done in given[..at] { holders.get(done.name) == done.code }
+    invariant every code, entry in previous.entries {
+      if entry.status == :active and entry.place is :door(door) and not new_names.has(door) {
+        holders.get(door) == code
+      }
+    }
+
     if holders.get(rename.name) is some(holder) and holder != rename.code {
       fail BadRename { rename, objection: :name_taken(holder) }
     }

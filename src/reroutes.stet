@@ -59,6 +59,13 @@ pub fn revise(
     }
   }
 
+  // No door on the map loses its code without getting another.
+  claim if succeeds {
+    every door, _ in map.doors {
+      if previous.has_code(door) { result.revision.register.has_code(door) }
+    }
+  }
+
   // A covered door either loses its old code, or is listed as keeping it.
   claim if succeeds {
     every code, _ in previous.entries {
