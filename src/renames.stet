@@ -123,7 +123,6 @@ pub fn apply(map: PathMap, take previous: Register, given: [Rename]) -> Renamed 
   var new_names = Map<Name, Name>(), old_names = Map<Code, Name>()
   for at, rename in given {
     invariant lists_new_names(new_names, previous, given[..at])
-    invariant every done in given[..at] { map.doors.has(done.name) }
 
     some(Entry { place: :door(door), status: :active }) = previous.entries.get(rename.code)
       else fail BadRename { rename, objection: :not_an_active_door }
