@@ -234,6 +234,15 @@ fn draft(
     }
   }
 
+  claim if succeeds and rerouted.is_empty() {
+    any io.read_text(file, _) returned text {
+      file == map_file
+        and PathMap.read(text) returns map
+        and renames.apply(map, previous, renaming) returns renamed
+        and revisions.honors(Register.read(result.register.csv), renamed.register, approved)
+    }
+  }
+
   claim if succeeds {
     renames.honors(Register.read(result.register.csv), previous, renaming)
       and renames.keeps_old_addresses(Register.read(result.register.csv), previous, renaming)
@@ -261,6 +270,12 @@ fn draft(
       cause: :old_reader,
       message: "the old reader objects, so nothing was saved: {e.reason}",
     }
+  }
+
+  // What holds of the revision holds of the saved text, which reads back with the same entries.
+  prove reroutes.honors(Register.read(checked.csv), map, register, approved, rerouted)
+  prove if rerouted.is_empty() {
+    revisions.honors(Register.read(checked.csv), register, approved)
   }
 
   prove every rename in renaming {
