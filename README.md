@@ -42,9 +42,9 @@ Always update from the newest register, since it's the only record of what's pai
 `--out`, an update makes the same checks and prints the same report, but saves nothing.
 
 The exit code is 0 on success, even if signs mislead or doors wait. It's 1 for a mistake in the map,
-the register, an approval or a rerouting, or a code with no directions, 2 for a wrong command line or
-a file that can't be read or written, and 3 if the old reader objects. It's 101 if the program fails
-one of its own checks, or Python crashes.
+the register, an approval, a rerouting or a rename, or a code with no directions, 2 for a wrong command
+line or a file that can't be read or written, and 3 if the old reader objects. It's 101 if the program
+fails one of its own checks, or Python crashes.
 
 ## Rerouting
 `--reroute CODE` approves every misleading sign at that code or beyond it, which are called *covered*.
@@ -78,6 +78,25 @@ An old address still leads to its door, however many times the code has changed:
 
 If the door's active code is misleading, there are no directions, and the error gives both codes.
 
+## Renaming a door
+When Amina's door becomes Zawadi's, change its name on the map, and give its active code to
+`--rename CODE=NAME`. NAME is everything after the first `=`, spelled exactly as on the map.
+
+    out/doorcodes update renamed.json first.csv --rename KB-1/1=Zawadi --out second.csv
+
+    Doors renamed: 1
+      KB-1/1  door Amina is now Zawadi
+    Signs to paint: 0
+    ...
+
+The new name goes in all of that door's rows, retired ones too, so its old addresses still lead to it.
+The rest of the update, with any `--approve`, `--reroute` or `--preview`, goes as if the door had
+always had that name. The option can be repeated, in any order, and doors can swap names in one run.
+Giving a door the name that it already has does nothing, and isn't listed.
+
+A rename is refused if CODE isn't an active door's code, if NAME isn't a door on the map, if one code
+is given two names, or if two doors with active codes would end up with the same name.
+
 ## When a door waits
 A door waits for its code if no open route reaches it, or if its sign, or that of a new branch on the
 way, would fall between codes that are out of order. It also waits next to an *unplaced* sign, whose
@@ -110,13 +129,14 @@ which a plain alphabetical sort isn't. A suffix has no I or O, and never ends in
 room for another door.
 
 ## Limits
-- **A rename isn't recognized,** since there are no ids. To rename a door, a path or a junction, rename
-  it in the register too, before the update. Otherwise the old name counts as gone and the other as
-  new, even if they differ by a space. A renamed door usually waits next to its old code, but it can
-  get a second one with no approval, as when it has moved too, or is level with another door.
-- **Old and new codes are matched by the door's name.** If a name passes to another door, `directions`
-  follows the first door's retired codes to that one. So give a new door a new name, and when you
-  rename one, do so in its retired rows too.
+- **A rename on the map alone isn't recognized,** since there are no ids. Give `--rename` for a door.
+  To rename a path or a junction, rename it in the register too, before the update. Otherwise the old
+  name counts as gone and the other as new, even if they differ by a space. Without `--rename`, a door
+  usually waits next to its old code, but it can get a second one with no approval, as when it has
+  moved too, or is level with another door. Its name is then taken, so it's too late for `--rename`.
+- **Old and new codes are matched by the door's name.** If the name of a door that has gone passes to
+  another, whether new or renamed, `directions` follows the first door's retired codes to that one, and
+  a later `--rename` changes those rows too. So don't reuse the name of a door that has gone.
 - **A preview doesn't try the save,** so the real run can still fail on its `--out`.
 - **A consistent register is taken on trust.** If it's stale, or has lost rows, its missing codes are
   given out again, retired or not.
@@ -125,7 +145,11 @@ room for another door.
   it. So bring such a sign back to the map, or retire it, before you add doors on that branch.
 
 ## How sure it is
-**Proved,** for any map, register, approvals and rerouting:
+**Proved,** for any map, register, approvals, rerouting and renames:
+- A rename changes only the name in that door's rows, and does so in all of them. In the saved register,
+  every code that the door has had still names it, and it has an active one for them to lead to.
+- A rename is refused for each of the four reasons above, and for no other. The rest of this section
+  starts from the register as renamed.
 - An update keeps every code that it read, for the same door or branch. It retires those given to
   `--approve`, and no others unless `--reroute` covers them. A retired one stays retired, so it's
   never reused.
@@ -162,7 +186,10 @@ with 3 if it's the old reader that objects.
 
 **Only tested:**
 - That the map and the register are read as their text means. The proofs start from what was read,
-  and can't tell whether the register is the newest or has all its rows, or that a door was renamed.
+  and can't tell whether the register is the newest or has all its rows, or that a door was renamed
+  without `--rename`.
+- That `--rename` is read as its text means, and that the report lists just the doors whose names
+  changed. Renames in random histories are compared with edits by hand.
 - That a mistake in the map names its entry.
 - The choice of approaches, and that a door only waits for one of the reasons above. Random histories
   and random registers of small maps are compared with a plain model, and first registers with the
@@ -176,4 +203,4 @@ with 3 if it's the old reader that objects.
 - The Python module, and the directions that it gives, for an active code or a retired one.
 
 An update of 120,000 doors on 5,000 paths takes 4 to 8 seconds, and about 680 MB. Rerouting half of
-them takes about twice as long, and 1.4 GB.
+them takes about twice as long, and 1.4 GB. Renaming 45,000 doors adds under a second.
