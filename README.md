@@ -145,51 +145,53 @@ room for another door.
   it. So bring such a sign back to the map, or retire it, before you add doors on that branch.
 
 ## How sure it is
+These rules start from the map, the register and the options as they were read. A door is known only by
+its name, so its rows are all those with that name, even the retired rows of an earlier door that had it.
+
 **Proved,** for any map, register, approvals, rerouting and renames:
-- A rename changes only the name in that door's rows, and does so in all of them. In the saved register,
-  every code that the door has had still names it, and it has an active one for them to lead to.
-- A rename is refused for each of the four reasons above, and for no other. The rest of this section
-  starts from the register as renamed.
+- A rename changes the name in all of that door's rows, and nothing else. In the saved register, the
+  door's old codes have its new name, and it has an active code. The rules below apply after the renames.
+- A rename is refused for each of the four reasons under "Renaming a door", and for no other.
 - An update keeps every code that it read, for the same door or branch. It retires those given to
   `--approve`, and no others unless `--reroute` covers them. A retired one stays retired, so it's
   never reused.
 - Rerouting never retires a sign that still works, and never leaves a door without a code, on the map
-  or off it. Each covered door loses its old code, or is found to keep it. Which of the two is only
-  tested.
+  or off it. That it gives a covered door a new code when it can is only tested.
 - No door has two active codes, and no active code leads past a retired sign. Every branch that a code
   names is in the register, so none is issued a second time.
 - The signs found to be misleading are exactly the active ones that a walker can't follow, along open
-  paths and past active signs, to their door or branch.
-- An approval is only refused if its code is unknown, is a branch that an unapproved code still uses,
-  or belongs to a door that's on the map. That such a door couldn't get a new code is only tested.
-  Here the codes that a rerouting goes to retire count as approved.
-- Given the signs along a branch, the labels fitted among them are free, in walking order, and never
-  in a gap that holds an unplaced sign. A sign is only held up by the lowest unplaced one in its gap,
-  or by one short of it and one beyond it that are out of order. Gathering those signs and choosing
-  the branch aren't proved, so the result is checked, as below.
-- Only a register that the old reader has checked is saved. The save refuses a file that holds
-  anything else, and a real run's report only comes after it.
-- A preview changes no file. It prints its first line, and then the report of a register that has
-  passed the same checks as one that's saved.
+  paths and past active signs, to their door or branch. A sign that's only out of walking order doesn't
+  count, so two doors on one branch can swap places on the map unnoticed.
+- Without `--reroute`, an approval is only refused if its code is unknown, if it's a branch that an
+  unapproved code still uses, or if its door is on the map and is found to have to wait. Whether the
+  door really has to wait is only tested.
+- Given the signs along a branch, each code fitted among them is unused, in walking order, and not next
+  to an unplaced sign. Those signs only hold up a new one if it falls next to an unplaced sign, or
+  between two that are out of order. Gathering the signs and choosing the branch aren't proved, so the
+  result is checked, as below.
+- Only a register that the old reader has checked is saved, and never over a file that holds something
+  different. A real run's report only comes after the save.
+- A preview changes no file, and only reports on a register that has passed the same checks as one
+  that's saved.
 
 **Checked on every run.** These checks are proved to let nothing else through, and to come before the
 save. That a run passes them is only tested. One that doesn't saves nothing, and exits with 101, or
 with 3 if it's the old reader that objects.
 - Every new code can be followed along open paths and past active signs.
-- Every new code sorts in walking order with the active signs of its kind on its branch. It will do
-  so with an unplaced one too, if that comes back in order with the painted signs that stayed, and
-  the others keep their order.
+- Every new code sorts in walking order with the active signs on its branch: doors with doors, and
+  branches with branches. That covers an unplaced sign too, if it comes back in order with the painted
+  signs that stayed, and none of the others has changed places.
 - Every door on the map has a code or is listed as waiting, and one that had a code still has one.
 - The text that's saved reads back as the same register, so the next update starts from it.
 - The old reader reads that text with the same map. It finds the same codes, takes the same ones to
   be retired, and is misled by the same ones.
 
 **Only tested:**
-- That the map and the register are read as their text means. The proofs start from what was read,
-  and can't tell whether the register is the newest or has all its rows, or that a door was renamed
-  without `--rename`.
-- That `--rename` is read as its text means, and that the report lists just the doors whose names
-  changed. Renames in random histories are compared with edits by hand.
+- That the map, the register and the options are read as their text means. Nothing checks that the
+  register is the newest or has all its rows, or that each renamed door was given to `--rename` by its
+  own code.
+- That the report lists just the doors whose names changed. Renames in random histories are compared
+  with edits by hand.
 - That a mistake in the map names its entry.
 - The choice of approaches, and that a door only waits for one of the reasons above. Random histories
   and random registers of small maps are compared with a plain model, and first registers with the
@@ -200,7 +202,7 @@ with 3 if it's the old reader that objects.
 - The printed report, whose lists and pairs of codes are checked on those random maps too, and that a
   preview's is the same as the real run's.
 - That a save is all or nothing, even in a power cut or beside another run.
-- The Python module, and the directions that it gives, for an active code or a retired one.
+- The Python module and the `directions` command, including that an old address leads to its door.
 
 An update of 120,000 doors on 5,000 paths takes 4 to 8 seconds, and about 680 MB. Rerouting half of
 them takes about twice as long, and 1.4 GB. Renaming 45,000 doors adds under a second.
