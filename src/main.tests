@@ -613,6 +613,24 @@ test "a rename that's refused says why, and saves nothing" with scenarios {
   })
 }
 
+test "a rename is refused while the door's old name is on the map" with scenarios {
+  with_tool(() => {
+    rest = "old {each("--preview", "-o new")} --rename"
+    for (code, door) in [("KB-1/2", "Baraka"), ("KB-1-1/1", "Chebet")] {
+      expect update(with_zawadi(), "{rest} {code}=Zawadi") == failure(
+        1,
+        "can't rename {code}: its old name, {door}, is still on the map, and no door is renamed to it",
+      )
+    }
+
+    expect read_file("new") is none
+    expect update(with_zawadi(), "old --rename KB-1/1=Zawadi --rename KB-1/2=Baraka --out new")
+      == CommandResult {
+        stdout: "Doors renamed: 1\n  KB-1/1  door Amina is now Zawadi\n" + empty_lists,
+      }
+  })
+}
+
 test "another file is never replaced" with scenarios {
   with_tool(() => {
     expect run_command(each("update grown old -o old", "start grown -o old"))
