@@ -149,6 +149,21 @@ fn run(command: Command) {
     }
   }
 
+  // Judged by the register as it was read, a door on the map doesn't lose its code to another.
+  claim before save(_, checked) {
+    if command is :update(map_file, previous, options) {
+      any io.read_text(file, _) returned text {
+        any io.read_text(other_file, _) returned map_text {
+          file == previous.path()
+            and other_file == map_file.path()
+            and Register.read(text) returns was
+            and PathMap.read(map_text) returns map
+            and renames.keeps_painted_codes(Register.read(checked.csv), map, was, options.rename)
+        }
+      }
+    }
+  }
+
   // Nobody is told to paint a code until it's been saved. A preview prints the same report under
   // its heading.
   claim before io.write_stdout(text) {
@@ -246,6 +261,14 @@ fn draft(
   claim if succeeds {
     renames.honors(Register.read(result.register.csv), previous, renaming)
       and renames.keeps_old_addresses(Register.read(result.register.csv), previous, renaming)
+  }
+
+  claim if succeeds {
+    any io.read_text(file, _) returned text {
+      file == map_file
+        and PathMap.read(text) returns map
+        and renames.keeps_painted_codes(Register.read(result.register.csv), map, previous, renaming)
+    }
   }
 
   map_text = read(map_file)

@@ -62,6 +62,22 @@ pub spec fn keeps_old_addresses(now: Register, previous: Register, given: [Renam
   }
 }
 
+// An active code still stands for its door, if that's on the map and its name isn't given to
+// another.
+pub spec fn keeps_painted_codes(
+  now: Register,
+  map: PathMap,
+  previous: Register,
+  given: [Rename],
+) -> Bool {
+  every code, was in previous.entries {
+    if was.status == :active and was.place is :door(door) and map.doors.has(door) {
+      (now.entries.get(code) is some(entry) and entry.place == was.place)
+        or any rename in given { rename.name == door and rename.code != code }
+    }
+  }
+}
+
 spec fn is_active_door(register: Register, code: Code) -> Bool {
   register.is_active(code) and code.kind == :door
 }
@@ -105,6 +121,7 @@ pub fn apply(map: PathMap, take previous: Register, given: [Rename]) -> Renamed 
 
   claim if given.is_empty() { succeeds and identical(result.register, previous) }
   claim if succeeds { honors(result.register, previous, given) }
+  claim if succeeds { keeps_painted_codes(result.register, map, previous, given) }
 
   claim if succeeds {
     every rename in given { result.register.has_code(rename.name) }
