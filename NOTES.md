@@ -25,6 +25,8 @@
 12. A preview changes no file, and shows just what the real run would do.
 13. A renamed door's old addresses still lead to it.
 14. A rename changes only the name in that door's rows.
+15. Judged by the register as it was read, a door on the map keeps its painted code, unless that's
+    approved or rerouted, or a rename gives its name to another door.
 
 ## Other rules
 - A sign is a door's code or a branch's, and the rules hold for both. Doors and branches are ordered
@@ -40,8 +42,6 @@
   holds even if that door's code is approved or rerouted in the same run.
 - Giving a door the name that it already has is checked like any rename. So it's refused if that name
   isn't on the map, or if the code is given another name too. The same rename given twice counts once.
-- If a renamed door's old name is still on the map, and no other door is renamed to it, it's a new
-  door's, which gets a code or waits like any other.
 - A register that's consistent is taken on trust.
 - Walking order is for each branch, not for the whole path. After a detour, a path can have KB-1-1/1,
   RW-1-1/1 and KB-1-1/2 in a row.

@@ -94,8 +94,13 @@ The rest of the update, with any `--approve`, `--reroute` or `--preview`, goes a
 always had that name. The option can be repeated, in any order, and doors can swap names in one run.
 Giving a door the name that it already has does nothing, and isn't listed.
 
-A rename is refused if CODE isn't an active door's code, if NAME isn't a door on the map, if one code
-is given two names, or if two doors with active codes would end up with the same name.
+A rename is refused, even in a preview, if:
+- CODE isn't an active door's code.
+- NAME isn't a door on the map.
+- One code is given two names.
+- Two doors with active codes would end up with the same name.
+- The door's old name is still on the map, and no door is renamed to it in that run, as when CODE is
+  mistyped. A new door can take that name in a later update.
 
 ## When a door waits
 A door waits for its code if no open route reaches it, or if its sign, or that of a new branch on the
@@ -149,9 +154,11 @@ These rules start from the map, the register and the options as they were read. 
 its name, so its rows are all those with that name, even the retired rows of an earlier door that had it.
 
 **Proved,** for any map, register, approvals, rerouting and renames:
+- An active code whose door is on the map still stands for that door in the saved register, unless a
+  rename gives its name to another door.
 - A rename changes the name in all of that door's rows, and nothing else. In the saved register, the
   door's old codes have its new name, and it has an active code. The rules below apply after the renames.
-- A rename is refused for each of the four reasons under "Renaming a door", and for no other.
+- A rename is refused for each of the five reasons under "Renaming a door", and for no other.
 - An update keeps every code that it read, for the same door or branch. It retires those given to
   `--approve`, and no others unless `--reroute` covers them. A retired one stays retired, so it's
   never reused.

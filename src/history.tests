@@ -498,7 +498,8 @@ fn renamed_by_hand(map: PathMap, register: Register, given: [Rename]) -> Registe
       .map((door, code) => (door, code))
       .first_where(pair => pair.1 == rename.code)
     if not map.doors.has(rename.name)
-        or given.any(other => other.code == rename.code and other.name != rename.name) {
+        or given.any(other => other.code == rename.code and other.name != rename.name)
+        or (map.doors.has(door) and not given.any(other => other.name == door)) {
       return none
     }
 
@@ -519,6 +520,12 @@ fn any_renames(edit rng: Rng, edit map: PathMap, register: Register) -> List<Ren
     name: Name = if rng.below(3) == 0 { "n{rng.below(30)}" } else { names[at] }
     map.doors[name] = map.doors.get(names[at]) else panic("it's on the map")
     given.push(Rename { code, name })
+  }
+
+  for name in names {
+    if not given.any(rename => rename.name == name) and rng.below(10) > 0 {
+      _ = map.doors.swap_remove(name)
+    }
   }
 
   if rng.below(3) == 0 and rng.choice(register.entries.keys()) is some(code) {

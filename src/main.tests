@@ -544,14 +544,26 @@ test "a door can be renamed and rerouted in one run" with scenarios {
   })
 }
 
-test "a renamed door that has moved misleads, and its old name can be a new door's" with scenarios {
+test "a renamed door that has moved misleads, and a new door can take its old name later"
+    with scenarios {
   with_tool(() => {
-    var map = sample_map()
+    var map = with_zawadi()
     put_door(edit map, "Zawadi", "River Walk", 100)
-    put_door(edit map, "Amina", "Pump Alley", 20)
     stdout = """
       Doors renamed: 1
         KB-1/1  door Amina is now Zawadi
+      Signs to paint: 0
+      Signs to paint out: 0
+      Misleading signs: 1
+        KB-1/1  door Zawadi: the route no longer passes door Zawadi
+      Doors waiting for a code: 0
+
+      """
+    expect update(map, "old --rename KB-1/1=Zawadi --out new") == CommandResult { stdout }
+
+    put_door(edit map, "Amina", "Pump Alley", 20)
+    expect update(map, "old --rename KB-1/1=Zawadi --out third").exit_code == 1
+    stdout_later = """
       Signs to paint: 1
         KB-1-1/2  door Amina
       Signs to paint out: 0
@@ -560,7 +572,7 @@ test "a renamed door that has moved misleads, and its old name can be a new door
       Doors waiting for a code: 0
 
       """
-    expect update(map, "old --rename KB-1/1=Zawadi --out new") == CommandResult { stdout }
+    expect update(map, "new --out third") == CommandResult { stdout: stdout_later }
   })
 }
 

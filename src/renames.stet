@@ -26,6 +26,7 @@ pub type Objection =
   | not_on_the_map
   | second_name(first: Name)
   | name_taken(by: Code)
+  | still_on_the_map(old_name: Name)
 
 pub data BadRename { rename: Rename, objection: Objection }
 
@@ -97,6 +98,9 @@ spec fn is_grounded(bad: BadRename, map: PathMap, previous: Register, given: [Re
     :not_on_the_map => not map.doors.has(name)
     :second_name(first) => first != name and given.has(Rename { code, name: first })
     :name_taken(holder) => holder != code and would_be_called(previous, given, holder, name)
+    :still_on_the_map(old_name) => applies_to(bad.rename, previous, :door(old_name))
+      and map.doors.has(old_name)
+      and every rename in given { rename.name != old_name }
   }
 }
 
@@ -153,6 +157,7 @@ pub fn apply(map: PathMap, take previous: Register, given: [Rename]) -> Renamed 
   }
 
   check_names_are_free(previous, given, new_names)
+  check_old_names_are_gone(map, previous, given)
   Renamed { register: previous.with_names(new_names), old_names }
 }
 
@@ -200,5 +205,29 @@ fn check_names_are_free(previous: Register, given: [Rename], new_names: Map<Name
     }
 
     holders[rename.name] = rename.code
+  }
+}
+
+// An old name that's left on the map would count as a new door's. It's likelier that the code was
+// mistyped, and that the door with that name is about to lose it.
+fn check_old_names_are_gone(map: PathMap, previous: Register, given: [Rename]) {
+  claim if fails bad { is_grounded(bad, map, previous, given) }
+  claim if succeeds {
+    every rename in given {
+      every door, _ in map.doors {
+        if applies_to(rename, previous, :door(door)) {
+          any other in given { other.name == door }
+        }
+      }
+    }
+  }
+
+  passed_on = Set.of(given.map(rename => rename.name))
+  for rename in given {
+    if previous.entry(rename.code) is Entry { place: :door(door), status: :active }
+        and map.doors.has(door)
+        and not passed_on.has(door) {
+      fail BadRename { rename, objection: :still_on_the_map(door) }
+    }
   }
 }

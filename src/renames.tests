@@ -8,9 +8,10 @@ const history = register_text + """
 
   """
 
-// Zawadi and Imani are on the map, with no active code.
-fn renamed(words: Str) -> Renamed {
+// Zawadi and Imani are on the map, with no active code, and the names in `without` aren't.
+fn renamed(words: Str, without: Str = "") -> Renamed {
   var map = sample_map()
+  for door in without.words() { _ = map.doors.swap_remove(door) }
   for door in ["Zawadi", "Imani"] { put_door(edit map, door, "Market Lane", 10) }
   given = words.words().map(word => Rename.read(word) else panic("{word} is a rename"))
   apply(map, Register.read(history), given)
@@ -29,8 +30,8 @@ expect Rename.read(each("", "KB-1/1", "KB-1/1=", "=Zawadi", "Amina=Zawadi", "KB=
 expect Rename.read(each("KB-1/1 =Zawadi", "KB-1/1=Za\nwadi")) is none
 
 test "a door is renamed in all of its rows, and no others" {
-  result =
-    renamed(each("KB-1/1=Zawadi", "KB-1/1=Zawadi KB-1/1=Zawadi", "KB-1/2=Baraka KB-1/1=Zawadi"))
+  words = each("KB-1/1=Zawadi", "KB-1/1=Zawadi KB-1/1=Zawadi", "KB-1/2=Baraka KB-1/1=Zawadi")
+  result = renamed(words, without: "Amina")
   expect has_rows(result, history.replace("Amina", "Zawadi"))
   expect result.old_names is some(names)
     and names.entry_list().map(it => "{it.key} {it.value}") == ["KB-1/1 Amina"]
@@ -51,13 +52,13 @@ test "doors can swap names, or pass one on, in either order" {
 
   passed = history.replace("Baraka", "Zawadi").replace("Amina", "Baraka")
   expect has_rows(
-    renamed(each("KB-1/1=Baraka KB-1/2=Zawadi", "KB-1/2=Zawadi KB-1/1=Baraka")),
+    renamed(each("KB-1/1=Baraka KB-1/2=Zawadi", "KB-1/2=Zawadi KB-1/1=Baraka"), without: "Amina"),
     passed,
   )
 }
 
 test "a name that's only in retired rows is free" {
-  expect has_rows(renamed("KB-1/1=Imani"), history.replace("Amina", "Imani"))
+  expect has_rows(renamed("KB-1/1=Imani", without: "Amina"), history.replace("Amina", "Imani"))
 }
 
 // These are an unknown code, a branch's and a retired one.
@@ -70,6 +71,12 @@ expect renamed("KB-1/1=zawadi") fails BadRename { objection: :not_on_the_map, ..
 
 expect renamed("KB-1/1=Zawadi KB-1/1={each("Imani", "Amina")}") fails BadRename {
   objection: :second_name("Zawadi"),
+  ..,
+}
+
+// In a chain, it's the first door's name that's left over.
+expect renamed(each("KB-1/1=Zawadi", "KB-1/2=Zawadi KB-1/1=Baraka")) fails BadRename {
+  objection: :still_on_the_map("Amina"),
   ..,
 }
 

@@ -90,6 +90,8 @@ pub fn describe_bad_rename(bad: BadRename) -> Text {
     :not_on_the_map => "{name} isn't a door on the map"
     :second_name(first) => "it's given two names, {first} and {name}"
     :name_taken(holder) => "the door at {holder} would be called {name} too"
+    :still_on_the_map(old_name) =>
+      "its old name, {old_name}, is still on the map, and no door is renamed to it"
   }
 
   "can't rename {bad.rename.code}: {reason}"
