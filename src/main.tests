@@ -643,6 +643,39 @@ test "a rename is refused while the door's old name is on the map" with scenario
   })
 }
 
+test "a rename can't take the name of a door that has gone, and a new door can" with scenarios {
+  with_tool(() => {
+    var map = sample_map()
+    _ = map.doors.swap_remove("Faraji")
+    expect update(map, "old --approve KB-1-2/1 --out gone").exit_code == 0
+
+    _ = map.doors.swap_remove("Amina")
+    put_door(edit map, "Faraji", "Market Lane", 10)
+    expect update(map, "gone --rename KB-1/1=Faraji {each("--preview", "-o new")}")
+      == failure(1, "can't rename KB-1/1: the door at KB-1-2/1 would be called Faraji too")
+    expect read_file("new") is none
+    expect run_command("directions changed gone KB-1-2/1") == failure(1, "KB-1-2/1 is retired")
+
+    expect update(sample_map(), "gone --out new").stdout
+      .starts_with("Signs to paint: 1\n  KB-1-2/2  door Faraji\n")
+  })
+}
+
+test "a name can be passed on by a door that has had another code" with scenarios {
+  with_tool(() => {
+    rows = register_text
+        .replace("KB-1-1,active", "KB-1-1,retired")
+        .replace("KB-1-1/1,active", "KB-1-1/1,retired")
+      + "RW-1-1,active,,Pump Alley,mango tree,down\nRW-1-1/1,active,Chebet,,,\n"
+    write_file("more", rows)
+    map = PathMap.read(map_text.replace("Chebet", "Zawadi").replace("Amina", "Chebet"))
+    renamed = "Doors renamed: 2\n  KB-1/1  door Amina is now Chebet\n  RW-1-1/1  door Chebet is now Zawadi\n"
+    expect update(map, "more --rename KB-1/1=Chebet --rename RW-1-1/1=Zawadi --out new")
+      == CommandResult { stdout: renamed + empty_lists }
+    expect read_file("new") == rows.replace("Chebet", "Zawadi").replace("Amina", "Chebet")
+  })
+}
+
 test "another file is never replaced" with scenarios {
   with_tool(() => {
     expect run_command(each("update grown old -o old", "start grown -o old"))
