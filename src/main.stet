@@ -138,6 +138,7 @@ fn run(command: Command) {
   }
 
   // A row's place only changes if its door is renamed, and that door's old addresses lead to it.
+  // No other door's do.
   claim before save(_, checked) {
     if command is :update(_, previous, options) {
       any io.read_text(file, _) returned text {
@@ -145,6 +146,7 @@ fn run(command: Command) {
           and Register.read(text) returns was
           and renames.honors(Register.read(checked.csv), was, options.rename)
           and renames.keeps_old_addresses(Register.read(checked.csv), was, options.rename)
+          and renames.keeps_doors_apart(Register.read(checked.csv), was)
       }
     }
   }
@@ -261,6 +263,7 @@ fn draft(
   claim if succeeds {
     renames.honors(Register.read(result.register.csv), previous, renaming)
       and renames.keeps_old_addresses(Register.read(result.register.csv), previous, renaming)
+      and renames.keeps_doors_apart(Register.read(result.register.csv), previous)
   }
 
   claim if succeeds {

@@ -79,6 +79,18 @@ pub spec fn keeps_painted_codes(
   }
 }
 
+// Two codes stand for the same place just if they did before, so one door's old address never comes
+// to lead to another.
+pub spec fn keeps_doors_apart(now: Register, previous: Register) -> Bool {
+  every code, was in previous.entries {
+    every other_code, other_was in previous.entries {
+      now.entries.get(code) is some(entry)
+        and now.entries.get(other_code) is some(other)
+        and (entry.place == other.place) == (was.place == other_was.place)
+    }
+  }
+}
+
 spec fn is_active_door(register: Register, code: Code) -> Bool {
   register.is_active(code) and code.kind == :door
 }
@@ -126,6 +138,7 @@ pub fn apply(map: PathMap, take previous: Register, given: [Rename]) -> Renamed 
   claim if given.is_empty() { succeeds and identical(result.register, previous) }
   claim if succeeds { honors(result.register, previous, given) }
   claim if succeeds { keeps_painted_codes(result.register, map, previous, given) }
+  claim if succeeds { keeps_doors_apart(result.register, previous) }
 
   claim if succeeds {
     every rename in given { result.register.has_code(rename.name) }
