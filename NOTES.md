@@ -1,10 +1,7 @@
 # Notes
 
 ## Open questions
-- Should `--rename` refuse a name that's only in retired rows? Those may be the same door's, missed in
-  an edit by hand, or those of a door that has gone. The register can't tell, and the ticket lists no
-  such refusal, so it's allowed. Those retired codes then lead to the renamed door, as they would to a
-  new door of that name, and they follow it through later renames.
+None.
 
 ## Rules that must always hold
 1. A painted code never changes without the mapper's approval, by `--approve` or `--reroute`.
@@ -27,6 +24,7 @@
 14. A rename changes only the name in that door's rows.
 15. Judged by the register as it was read, a door on the map keeps its painted code, unless that's
     approved or rerouted, or a rename gives its name to another door.
+16. A rename never makes one door's old address lead to another door.
 
 ## Other rules
 - A sign is a door's code or a branch's, and the rules hold for both. Doors and branches are ordered
@@ -38,8 +36,9 @@
   other as new.
 - A run's renames are made all at once, before anything else, so doors can swap names. Each CODE has
   to be active in the register that's read, and the report lists that code even if the run retires it.
-- By rule 8, a rename is refused if another door with an active code would have the same name. That
-  holds even if that door's code is approved or rerouted in the same run.
+- A name stays taken even if its door's code is approved or rerouted in the same run. The refusal
+  gives that door's active code, or else its first retired one in the file. If a run has another
+  mistake in its renames, that's told before an old name that's still on the map.
 - Giving a door the name that it already has is checked like any rename. So it's refused if that name
   isn't on the map, or if the code is given another name too. The same rename given twice counts once.
 - A register that's consistent is taken on trust.

@@ -98,7 +98,8 @@ A rename is refused, even in a preview, if:
 - CODE isn't an active door's code.
 - NAME isn't a door on the map.
 - One code is given two names.
-- Two doors with active codes would end up with the same name.
+- Another door's rows, even retired ones, would have the same name afterwards. So a rename can't take
+  the name of a door that has gone.
 - The door's old name is still on the map, and no door is renamed to it in that run, as when CODE is
   mistyped. A new door can take that name in a later update.
 
@@ -139,9 +140,9 @@ room for another door.
   name counts as gone and the other as new, even if they differ by a space. Without `--rename`, a door
   usually waits next to its old code, but it can get a second one with no approval, as when it has
   moved too, or is level with another door. Its name is then taken, so it's too late for `--rename`.
-- **Old and new codes are matched by the door's name.** If the name of a door that has gone passes to
-  another, whether new or renamed, `directions` follows the first door's retired codes to that one, and
-  a later `--rename` changes those rows too. So don't reuse the name of a door that has gone.
+- **Old and new codes are matched by the door's name.** A new door may take the name of one that has
+  gone, as it may be the old one come back. `directions` then follows the first door's retired codes to
+  the new one, and a later `--rename` changes those rows too. So give a different door a different name.
 - **A preview doesn't try the save,** so the real run can still fail on its `--out`.
 - **A consistent register is taken on trust.** If it's stale, or has lost rows, its missing codes are
   given out again, retired or not.
@@ -157,7 +158,8 @@ its name, so its rows are all those with that name, even the retired rows of an 
 - An active code whose door is on the map still stands for that door in the saved register, unless a
   rename gives its name to another door.
 - A rename changes the name in all of that door's rows, and nothing else. In the saved register, the
-  door's old codes have its new name, and it has an active code. The rules below apply after the renames.
+  door's old codes have its new name, and it has an active code. No other door's old code has that name.
+  The rules below apply after the renames.
 - A rename is refused for each of the five reasons under "Renaming a door", and for no other.
 - An update keeps every code that it read, for the same door or branch. It retires those given to
   `--approve`, and no others unless `--reroute` covers them. A retired one stays retired, so it's

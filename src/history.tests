@@ -490,7 +490,7 @@ test "the branches that a rerouting keeps hold up just the doors that they shoul
 }
 
 // Renames doors as a mapper would in a text editor. That gives none if the ticket refuses a rename,
-// or if the register can't be read afterward.
+// if the register then has fewer names, or if it can't be read.
 fn renamed_by_hand(map: PathMap, register: Register, given: [Rename]) -> Register? {
   var text = register.to_csv()
   for rename in given {
@@ -507,17 +507,35 @@ fn renamed_by_hand(map: PathMap, register: Register, given: [Rename]) -> Registe
     text = text.replace(",{door},", ",*{rename.name},")
   }
 
-  Register.read(text.replace("*", "")) catch _ { none }
+  edited = Register.read(text.replace("*", "")) catch _ { return none }
+  if door_names(edited).size == door_names(register).size { edited } else { none }
 }
 
-// Passes names around among a few doors, brings in some new ones, and sometimes makes a slip.
+// Returns the name of each door that has or had a code.
+fn door_names(register: Register) -> Set<Name> {
+  var names = Set<Name>()
+  for _, entry in register.entries {
+    if entry.place is :door(door) { names.add(door) }
+  }
+
+  names
+}
+
+// Passes names around among a few doors, brings in some new ones or those of doors that have gone,
+// and sometimes makes a slip.
 fn any_renames(edit rng: Rng, edit map: PathMap, register: Register) -> List<Rename> {
   var chosen = door_codes(register), given = List<Rename>()
   chosen.retain((door, _) => map.doors.has(door) and rng.below(4) == 0)
   var names = chosen.keys()
   rng.shuffle(edit names)
+  gone = door_names(register).difference(register.coded_doors).keys()
   for at, code in chosen.values() {
-    name: Name = if rng.below(3) == 0 { "n{rng.below(30)}" } else { names[at] }
+    name: Name = match rng.below(15) {
+      0 => rng.choice(gone) else names[at]
+      1..=5 => "n{rng.below(30)}"
+      else => names[at]
+    }
+
     map.doors[name] = map.doors.get(names[at]) else panic("it's on the map")
     given.push(Rename { code, name })
   }
@@ -556,8 +574,8 @@ test "renames give what a mapper would type by hand, and old addresses follow th
     for rename in given {
       current = door_codes(now).get(rename.name) else panic("a renamed door has a code")
       for code, was in register.entries {
-        if was.place != register.entry(rename.code).place { continue }
-        expect code == current or now.successor(code) == (rename.name, current)
+        leads_there = code == current or now.successor(code) == (rename.name, current)
+        expect leads_there == (was.place == register.entry(rename.code).place)
       }
     }
 
@@ -569,7 +587,13 @@ test "renames give what a mapper would type by hand, and old addresses follow th
       )
     }
 
+    // A door is pulled down, and its code is retired.
     register = now
+    if rng.choice(door_codes(register).entry_list()) is some(door) {
+      _ = map.doors.swap_remove(door.key)
+      register.retire(Set.of([door.value]))
+    }
+
     for _ in 0..3 { change(edit rng, edit map) }
   }
 }

@@ -163,15 +163,12 @@ pub fn Register.retire(edit self, codes: Set<Code>) {
   }
 }
 
-// No two doors that have active codes would get the same name.
+// No two doors would get the same name, even if one has only retired codes.
 pub spec fn Register.stays_distinct(self, new_names: Map<Name, Name>) -> Bool {
-  every code, entry in @entries {
-    every other_code, other in @entries {
-      if entry.status == :active
-          and other.status == :active
-          and entry.place is :door(_)
-          and entry.place.with_name(new_names) == other.place.with_name(new_names) {
-        code == other_code
+  every _, entry in @entries {
+    every _, other in @entries {
+      if entry.place.with_name(new_names) == other.place.with_name(new_names) {
+        entry.place == other.place
       }
     }
   }

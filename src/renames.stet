@@ -95,11 +95,11 @@ spec fn is_active_door(register: Register, code: Code) -> Bool {
   register.is_active(code) and code.kind == :door
 }
 
-// The door with this active code would end up with the name, by a rename or for lack of one.
+// The door that has or had this code would end up with the name, by a rename or for lack of one.
 spec fn would_be_called(previous: Register, given: [Rename], code: Code, name: Name) -> Bool {
   given.has(Rename { code, name })
-    or (previous.entries.get(code) == Entry { place: :door(name), status: :active }
-      and every rename in given { rename.code != code })
+    or (previous.entries.get(code)?.place == :door(name)
+      and every rename in given { not applies_to(rename, previous, :door(name)) })
 }
 
 // The objection is to one of the given renames, and what it says is true.
@@ -109,7 +109,8 @@ spec fn is_grounded(bad: BadRename, map: PathMap, previous: Register, given: [Re
     :not_an_active_door => not is_active_door(previous, code)
     :not_on_the_map => not map.doors.has(name)
     :second_name(first) => first != name and given.has(Rename { code, name: first })
-    :name_taken(holder) => holder != code and would_be_called(previous, given, holder, name)
+    :name_taken(holder) => would_be_called(previous, given, holder, name)
+      and previous.entries.get(holder)?.place != previous.entries.get(code)?.place
     :still_on_the_map(old_name) => applies_to(bad.rename, previous, :door(old_name))
       and map.doors.has(old_name)
       and every rename in given { rename.name != old_name }
@@ -174,8 +175,8 @@ pub fn apply(map: PathMap, take previous: Register, given: [Rename]) -> Renamed 
   Renamed { register: previous.with_names(new_names), old_names }
 }
 
-// A door is known by its name, so two with the same one would be a door with two active codes. A
-// name is free if its door is renamed too, which lets doors swap.
+// A door is known by its name, so two with the same one would share their addresses, even if one
+// has gone. A name is free if its door is renamed too, which lets doors swap.
 fn check_names_are_free(previous: Register, given: [Rename], new_names: Map<Name, Name>) {
   proved require lists_new_names(new_names, previous, given)
   claim if succeeds { previous.stays_distinct(new_names) }
@@ -186,30 +187,28 @@ fn check_names_are_free(previous: Register, given: [Rename], new_names: Map<Name
   var holders = Map<Name, Code>()
   for code, entry in previous.entries {
     invariant every door, holder in holders {
-      previous.entries.get(holder) == Entry { place: :door(door), status: :active }
-        and not new_names.has(door)
+      previous.entries.get(holder)?.place == :door(door) and not new_names.has(door)
     }
 
     invariant every done, found in previous.entries {
-      if not _rest.has(done)
-          and found.status == :active
-          and found.place is :door(door)
-          and not new_names.has(door) {
-        holders.get(door) == done
+      if not _rest.has(done) and found.place is :door(door) and not new_names.has(door) {
+        holders.has(door)
       }
     }
 
-    if entry.status == :active and entry.place is :door(door) and not new_names.has(door) {
-      holders[door] = code
-    }
+    :door(door) = entry.place else continue
+    if new_names.has(door) { continue }
+
+    // A refusal gives the door's active code, if it has one.
+    if entry.status == :active or not holders.has(door) { holders[door] = code }
   }
 
   for at, rename in given {
     invariant every name, holder in holders { would_be_called(previous, given, holder, name) }
     invariant every done in given[..at] { holders.get(done.name) == done.code }
-    invariant every code, entry in previous.entries {
-      if entry.status == :active and entry.place is :door(door) and not new_names.has(door) {
-        holders.get(door) == code
+    invariant every _, entry in previous.entries {
+      if entry.place is :door(door) and not new_names.has(door) {
+        holders.get(door) is some(holder) and previous.entries.get(holder)?.place == entry.place
       }
     }
 

@@ -57,8 +57,14 @@ test "doors can swap names, or pass one on, in either order" {
   )
 }
 
-test "a name that's only in retired rows is free" {
-  expect has_rows(renamed("KB-1/1=Imani", without: "Amina"), history.replace("Amina", "Imani"))
+test "a name that's only in retired rows is taken" {
+  words = each("KB-1/1=Imani", "KB-1/1=Baraka KB-1/2=Imani")
+  _ = renamed(words, without: "Amina") catch BadRename(e) {
+    expect e.rename.name == "Imani" and e.objection == :name_taken(code("KB-1/5"))
+    return
+  }
+
+  panic("the rename should have been refused")
 }
 
 // These are an unknown code, a branch's and a retired one.
