@@ -23,6 +23,8 @@ test "a report lists what to paint, what to paint out, what misleads and who wai
     Doors waiting for a code: 2
       Gathoni: no open route leads there
       Hamisi: its sign would fall between RW-1/2 and RW-1/1, which are out of order
+    Signs out of walking order: 1
+      RW-1/1  door Esther: the walk passes RW-1/2 first
 
     """
 }
