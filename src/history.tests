@@ -186,6 +186,37 @@ fn check_report(map: PathMap, previous: Register, revision: Revision) {
   }
 
   expect text.count("(") == 2 * changed
+  check_order_is_reported(map, now, text)
+}
+
+fn check_order_is_reported(map: PathMap, now: Register, text: Str) {
+  (_, rest) = text.cut_text("Signs out of walking order: ")
+  lines = (rest else "").lines()
+
+  // Wherever two working signs are out of order, however far apart, one on that branch is listed.
+  signs = lines.filter_map(line => Code.read(line.trim().cut(' ').0))
+  working = now.entries.keys().filter(code => can_walk(map, now, code))
+  for a in working {
+    if working.any(b => b.label < a.label and is_before(map, now, a, b)) {
+      expect signs.any(sign => sign.route == a.route and sign.kind == a.kind)
+    }
+  }
+
+  expected = now.sorted_codes().filter_map(code => {
+    passed = try model.sign_before(map, now, code)
+    if code.label < passed.label { (code, passed) } else { none }
+  })
+
+  if expected.is_empty() {
+    expect rest is none
+    return
+  }
+
+  expect lines[0] == "{expected.size}" and lines.size == 1 + expected.size
+  for at, (code, passed) in expected {
+    expect lines[1 + at].starts_with("  {code}  ")
+      and lines[1 + at].ends_with(": the walk passes {passed} first")
+  }
 }
 
 fn codes_where(register: Register, is_wanted: fn(Code) -> Bool) -> List<Text> {
@@ -407,7 +438,9 @@ fn checked_rerouting(
 
   now = result.revision.register
   text = report.of(previous, result.revision, result.kept)
-  expect text.starts_with(report.of(previous, expected))
+  plain = report.of(previous, expected)
+  (first_lists, _) = plain.cut_text("Signs out of walking order: ")
+  expect text.starts_with(first_lists) and text.ends_with(plain.trim_prefix(first_lists))
   expect listed(text, "Doors that keep their old code") == codes_where(now, code => kept.has(code))
 
   // Whatever the rounds decide, no working sign is lost, and no door's code.

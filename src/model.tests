@@ -69,6 +69,16 @@ pub fn can_walk(map: PathMap, register: Register, code: Code) -> Bool {
   last_stretch(map, register, code) is not none
 }
 
+// Returns the working sign of the same kind that a walker passes just before this one. Level signs
+// are passed in the order of their codes.
+pub fn sign_before(map: PathMap, register: Register, code: Code) -> Code? {
+  walked = register.sorted_codes()
+    .filter(other => other.route == code.route and other.kind == code.kind)
+    .filter(other => can_walk(map, register, other))
+    .sorted_by(other => last_stretch(map, register, other) else panic("it can be walked to"))
+  walked.get(try walked.find(code) - 1)
+}
+
 // The way from an entrance to a junction, whether or not its branches have signs.
 pub data Walk { entrance: Text, branches: List<Branch>, junction: Name }
 
