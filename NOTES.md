@@ -25,6 +25,7 @@ None.
 15. Judged by the register as it was read, a door on the map keeps its painted code, unless that's
     approved or rerouted, or a rename gives its name to another door.
 16. A rename never makes one door's old address lead to another door.
+17. If the working signs on a branch are out of walking order, the report says so.
 
 ## Other rules
 - A sign is a door's code or a branch's, and the rules hold for both. Doors and branches are ordered

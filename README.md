@@ -113,6 +113,20 @@ door or junction the map no longer has on that branch, since their order can't b
 That wait ends when you put the place back on the map, or approve retiring its code. A branch can
 only be retired along with the codes on it. An approval is refused if its own door would have to wait.
 
+## Signs out of walking order
+If doors or junctions have moved past each other, the report ends with one more list:
+
+    Signs out of walking order: 1
+      KB-1/1  door Amina: the walk passes KB-1/2 first
+
+It takes each branch's signs that are active after the update and aren't misleading, doors and branches
+separately. They're put in walking order, and level ones in the order of their codes. Each whose code
+is lower than the one just before it is listed, with that one. So a lane that reads 3, 1, 2 lists only 1.
+
+The list only informs, and is left out when it's empty. These signs still work, so `--reroute` leaves
+them alone. If the map is right, use `--rename` for doors that have swapped names, or `--approve` to
+give a door a code that's in order.
+
 ## The files
 **The map** is JSON, as in [sample/map.json](sample/map.json).
 - `paths` gives each path's `junctions`, in metres from one of its ends, to two decimal places.
@@ -169,8 +183,10 @@ its name, so its rows are all those with that name, even the retired rows of an 
 - No door has two active codes, and no active code leads past a retired sign. Every branch that a code
   names is in the register, so none is issued a second time.
 - The signs found to be misleading are exactly the active ones that a walker can't follow, along open
-  paths and past active signs, to their door or branch. A sign that's only out of walking order doesn't
-  count, so two doors on one branch can swap places on the map unnoticed.
+  paths and past active signs, to their door or branch. A sign that's only out of walking order doesn't count.
+- If two working signs of one kind on a branch are out of walking order, at least one such pair there is
+  found for the report. Every pair that's found is out of order. That they're just the neighbors on the
+  walk is only tested.
 - Without `--reroute`, an approval is only refused if its code is unknown, if it's a branch that an
   unapproved code still uses, or if its door is on the map and is found to have to wait. Whether the
   door really has to wait is only tested.

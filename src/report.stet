@@ -14,7 +14,7 @@ pub fn of(
   kept: Map<Code, Hold>? = none,
   old_names: Map<Code, Name>? = none,
 ) -> Text {
-  var renamed = List<Text>()
+  var renamed = List<Text>(), out_of_order = List<Text>()
   var issued = List<Text>(), retired = List<Text>(), misleading = List<Text>(), held = List<Text>()
   old_codes = codes_only_in(previous, revision.register)
   new_codes = codes_only_in(revision.register, previous)
@@ -35,6 +35,9 @@ pub fn of(
     }
 
     if kept?.get(code) is some(hold) { held.push("{sign}: {describe_hold(hold)}") }
+    if revision.out_of_order.get(code) is some(passed) {
+      out_of_order.push("{sign}: the walk passes {passed} first")
+    }
   }
 
   waiting =
@@ -46,6 +49,7 @@ pub fn of(
     section("Misleading signs", misleading),
     section("Doors waiting for a code", waiting),
     if kept is none { "" } else { section("Doors that keep their old code", held) },
+    if out_of_order.is_empty() { "" } else { section("Signs out of walking order", out_of_order) },
   ]
 
   sections.join("")

@@ -1,12 +1,18 @@
 // Works out the next register from the map, the previous register and the mapper's approvals.
 import ./audit
 import ./codes { Code }
+import ./disorder
 import ./maps { Name, PathMap }
 import ./numbering { Obstacle }
 import ./registers { Entry, Register }
 import ./walks { Fault }
 
-pub data Revision { register: Register, misleading: Map<Code, Fault>, waiting: Map<Name, Obstacle> }
+pub data Revision {
+  register: Register,
+  misleading: Map<Code, Fault>,
+  waiting: Map<Name, Obstacle>,
+  out_of_order: Map<Code, Code>,  // From a working sign to the higher one that's passed just before
+}
 
 // An approval that can't be carried out.
 pub type Refusal =
@@ -55,6 +61,10 @@ pub fn revise(map: PathMap, previous: Register, approved: [Code]) -> Revision {
     walks.lists_misleading(map, result.register, result.misleading)
   }
 
+  claim if succeeds {
+    disorder.is_listed(map, result.register, result.out_of_order)
+  }
+
   claim if succeeds { audit.new_codes_lead_there(map, previous, result.register) }
   claim if succeeds {
     audit.new_codes_sort_as_walked(map, previous, result.register)
@@ -99,7 +109,8 @@ pub fn revise(map: PathMap, previous: Register, approved: [Code]) -> Revision {
     }
   }
 
-  Revision { register, misleading, waiting: numbered.waiting }
+  out_of_order = disorder.find(map, register, misleading)
+  Revision { register, misleading, waiting: numbered.waiting, out_of_order }
 }
 
 pub fn with_retirements(previous: Register, approved: [Code]) -> Register {
