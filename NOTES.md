@@ -4,6 +4,9 @@
 None.
 
 ## Rules that must always hold
+They're judged by the map and the register that a run is given. README.md's limits have the mistakes
+that those can't show.
+
 1. A painted code never changes without the mapper's approval, by `--approve` or `--reroute`.
 2. A retired code is never reused.
 3. A new code sorts in walking order with every painted sign on its branch, even one that's off the
@@ -42,7 +45,12 @@ None.
   mistake in its renames, that's told before an old name that's still on the map.
 - Giving a door the name that it already has is checked like any rename. So it's refused if that name
   isn't on the map, or if the code is given another name too. The same rename given twice counts once.
-- A register that's consistent is taken on trust.
+- A register that's consistent is taken on trust. So two updates from the same one can issue one code
+  to different doors.
+- A door is on the path that its entry names, whatever its position. After a split, one that's left on
+  the open part's name counts as reachable, even if it stands on the closed part.
+- A branch's heading goes by the map's metres. If its path is measured from the other end, it points the
+  other way, and the walk that it marked counts as having no sign.
 - Walking order is for each branch, not for the whole path. After a detour, a path can have KB-1-1/1,
   RW-1-1/1 and KB-1-1/2 in a row.
 - A path's new doors all count from one junction. One that's entered in the middle has a branch each
@@ -65,7 +73,8 @@ None.
 - If a branch's sign waits, so does every door that needs it, with the same reason. It takes no other
   approach, even if one is open.
 - A retired sign holds nothing up, even in the run that retires it.
-- A misleading sign works again, with the same code, when its path reopens.
+- A misleading sign works again, with the same code, when its path reopens. One beyond a split only
+  does when the parts are joined again, even if both are open.
 - An approval is refused, and nothing is saved, if the code is unknown, if it's a branch that active
   codes still use, or if its door is on the map and can't get a new code. Approving a code that's
   already retired does nothing.

@@ -132,7 +132,8 @@ give a door a code that's in order.
 - `paths` gives each path's `junctions`, in metres from one of its ends, to two decimal places.
   Paths meet where they share a junction's name. `"closed": true` closes a whole path, so split a
   path to close a part of it, or to map a ring. Keep the name for the part where its painted branch
-  begins. The signs beyond the split are then unplaced, so new ones next to them wait.
+  begins, and move each door to the part that it's on. The signs beyond the split are then unplaced,
+  so new ones next to them wait. "Limits" has more on splitting and measuring.
 - `entrances` puts each entrance at a junction. Its name is a capital, and then capitals or digits.
 - `doors` puts each door `at` a position on a `path`.
 
@@ -160,6 +161,20 @@ room for another door.
 - **A preview doesn't try the save,** so the real run can still fail on its `--out`.
 - **A consistent register is taken on trust.** If it's stale, or has lost rows, its missing codes are
   given out again, retired or not.
+- **Two updates from one register can give one code to different doors,** such as KB-1/3. So take
+  turns, each from the last one's map and register. If it has happened, discard one run's register, and
+  paint out any signs from its report. Then make its changes again, from the other's map and register.
+- **Doors have to move with a split.** A path has no length, so a door that's left on the open part's
+  name counts as being on that part. Its sign isn't listed as misleading, and a new door there is sent
+  through the closure. So when you split a path, set each door's `path` to the part that it's on. If
+  you forgot, do it now, and the next update lists those signs.
+- **Opening a part of a split path doesn't bring its signs back.** The painted branch follows one path,
+  so the signs beyond the split stay misleading, and `--reroute` would retire them for good. Join the
+  parts again under the old name, with all their junctions and doors, and those signs work as before.
+- **Measuring a path from its other end turns its branches around,** since `up` and `down` go by the
+  metres. Its doors become misleading, and a new door gets a second branch, such as RW-2 for the walk
+  that RW-1 marks. So keep measuring from the same end, or else swap `up` and `down` in that path's rows
+  of the register, before the update. If you forgot, redo that update before you paint anything.
 - **The register has no positions,** so only its code says where an unplaced sign stands. If a door
   has been moved past it, the code misleads, and a new sign in another gap can be out of order with
   it. So bring such a sign back to the map, or retire it, before you add doors on that branch.
