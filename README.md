@@ -155,6 +155,11 @@ room for another door.
   name counts as gone and the other as new, even if they differ by a space. Without `--rename`, a door
   usually waits next to its old code, but it can get a second one with no approval, as when it has
   moved too, or is level with another door. Its name is then taken, so it's too late for `--rename`.
+- **A name in another door's rows stays taken,** even if that door's code is approved or rerouted, in the
+  same run or an earlier one. So `--rename` can't give it. Choose another name, or else first change
+  that name in the other door's rows of the register.
+- **A mistyped code in `--rename` gets through if its door is off the map too,** since that looks like
+  a real rename. So run with `--preview` first, and check the old names under "Doors renamed".
 - **Old and new codes are matched by the door's name.** A new door may take the name of one that has
   gone, as it may be the old one come back. `directions` then follows the first door's retired codes to
   the new one, and a later `--rename` changes those rows too. So give a different door a different name.
