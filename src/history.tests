@@ -12,8 +12,7 @@ import ./renames { BadRename, Rename }
 import ./report
 import ./reroutes { Hold }
 import ./revisions { Refusal, Revision }
-import ./samples { close, door_codes }
-import ./scopes { Scope }
+import ./samples { close, door_codes, scope }
 
 // There are few junctions and positions, so that loops and ties are common.
 fn any_junction(edit rng: Rng) -> Name { "j{rng.below(7)}" }
@@ -414,7 +413,7 @@ fn checked_rerouting(
   approved: [Code],
   starts: [Text],
 ) -> Revision? {
-  given = Set.of(starts.map(start => Scope.read(start) else panic("it's from the register")))
+  given = Set.of(starts.map(start => scope(start)))
   (retiring, kept) = rerouted_by_hand(map, previous, approved, starts) else {
     expect reroutes.revise(map, previous, approved, given) fails Refusal.branch_in_use(_, _)
     return none

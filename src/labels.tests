@@ -1,4 +1,4 @@
-fn label(text: Str) -> Label { Label.read(text) else panic("{text} is a label") }
+import ./samples { label }
 
 fn fitted(low: Str, high: Str, count: Size, taken: Str = "") -> Text {
   labels =

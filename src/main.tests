@@ -5,7 +5,19 @@ import server/scenarios {
   write_file,
 }
 import ./legacy { Legacy }
-import ./samples { close, later_text, map_text, put_door, put_path, register_text, sample_map }
+import ./samples {
+  close, later_text, map_text, put_door, put_path, register_text, rerouted_text, sample_map,
+}
+
+const preview_line = "Preview: nothing is saved, so paint nothing yet.\n"
+
+const empty_lists = """
+  Signs to paint: 0
+  Signs to paint out: 0
+  Misleading signs: 0
+  Doors waiting for a code: 0
+
+  """
 
 // `grown` has a new door between the first two on Market Lane.
 fn with_tool(scene: fn()) {
@@ -252,8 +264,6 @@ test "a retired branch isn't issued again when only its door's row is left" with
   })
 }
 
-const preview_line = "Preview: nothing is saved, so paint nothing yet.\n"
-
 test "a preview shows the real run's report, and changes no file" with scenarios {
   with_tool(() => {
     update = "update grown old {each("", "--approve KB-1/2")}"
@@ -450,14 +460,6 @@ fn swap_names(text: Str) -> Text {
   text.replace("Amina", "?").replace("Chebet", "Amina").replace("?", "Chebet")
 }
 
-const empty_lists = """
-  Signs to paint: 0
-  Signs to paint out: 0
-  Misleading signs: 0
-  Doors waiting for a code: 0
-
-  """
-
 test "a renamed door keeps its code" with scenarios {
   with_tool(() => {
     stdout = "Doors renamed: 1\n  KB-1/1  door Amina is now Zawadi\n" + empty_lists
@@ -479,13 +481,7 @@ test "renames are listed in the register's order, and old addresses follow them"
     var map =
       PathMap.read(map_text.replace("Chebet", "Duka, Bei=Poa").replace("Esther", "Mama Esther"))
     put_door(edit map, "Gathoni", "River Walk", 40)
-    rows = register_text
-      .replace("KB-1-1,active", "KB-1-1,retired")
-      .replace("KB-1-1/1,active", "KB-1-1/1,retired")
-    write_file(
-      "more",
-      rows + "RW-1-1,active,,Pump Alley,mango tree,down\nRW-1-1/1,active,Chebet,,,\n",
-    )
+    write_file("more", rerouted_text)
     stdout = """
       Doors renamed: 2
         RW-1/1  door Esther is now Mama Esther
@@ -663,16 +659,12 @@ test "a rename can't take the name of a door that has gone, and a new door can" 
 
 test "a name can be passed on by a door that has had another code" with scenarios {
   with_tool(() => {
-    rows = register_text
-        .replace("KB-1-1,active", "KB-1-1,retired")
-        .replace("KB-1-1/1,active", "KB-1-1/1,retired")
-      + "RW-1-1,active,,Pump Alley,mango tree,down\nRW-1-1/1,active,Chebet,,,\n"
-    write_file("more", rows)
+    write_file("more", rerouted_text)
     map = PathMap.read(map_text.replace("Chebet", "Zawadi").replace("Amina", "Chebet"))
     renamed = "Doors renamed: 2\n  KB-1/1  door Amina is now Chebet\n  RW-1-1/1  door Chebet is now Zawadi\n"
     expect update(map, "more --rename KB-1/1=Chebet --rename RW-1-1/1=Zawadi --out new")
       == CommandResult { stdout: renamed + empty_lists }
-    expect read_file("new") == rows.replace("Chebet", "Zawadi").replace("Amina", "Chebet")
+    expect read_file("new") == rerouted_text.replace("Chebet", "Zawadi").replace("Amina", "Chebet")
   })
 }
 

@@ -1,8 +1,10 @@
 import ./revisions { Refusal }
-import ./samples { close, code, put_door, put_path, register_text, sample_map, sample_register }
+import ./samples {
+  close, code, put_door, put_path, register_text, sample_map, sample_register, scope,
+}
 
 fn rerouted(map: PathMap, words: Str, approved: Str = "") -> Rerouted {
-  given = Set.of(words.words().map(word => Scope.read(word) else panic("{word} is a scope")))
+  given = Set.of(words.words().map(scope))
   revise(map, sample_register(), approved.words().map(code), given)
 }
 

@@ -1,3 +1,5 @@
+import ./samples { label }
+
 fn fitted(
   standing: [(Metres, Str)],
   distances: [Metres],
@@ -20,8 +22,6 @@ fn fitted(
     })
     .join(" ")
 }
-
-fn label(text: Str) -> Label { Label.read(text) else panic("{text} is a label") }
 
 expect fitted([], [0, 5, 5]) == "1 2 3"
 expect fitted([(20, "2"), (10, "1")], [5, 12, 14, 16, 30]) == "0N 1G 1N 1U 3"

@@ -1,4 +1,4 @@
-import ./samples { close, register_text, sample_map }
+import ./samples { close, register_text, sample_map, scope }
 
 // Market Lane is closed, and KB-1N and KB-10 are more signs for it.
 fn covered(words: Str) -> Text {
@@ -12,7 +12,7 @@ fn covered(words: Str) -> Text {
       OLD-1,retired,,Market Lane,bus stop,up
       """
   )
-  given = Set.of(words.words().map(word => Scope.read(word) else panic("{word} is a scope")))
+  given = Set.of(words.words().map(scope))
   signs = covered_signs(map, register, given)
   register.sorted_codes().filter(code => signs.has(code)).map(code => "{code}").join(" ")
 }
