@@ -1,15 +1,12 @@
-// These tests run the real main, and the real Python module, on a simulated machine.
+// These tests run the real main, and the real Python module, on a simulated machine. This file has
+// the plain runs, and the helpers for the tests in commands/, which take one subject each.
 import json
-import server/scenarios {
-  CommandResult, check_all_or_nothing, check_concurrent, main_host, read_file, run_command,
-  write_file,
-}
-import ./legacy { Legacy }
+import server/scenarios { CommandResult, read_file, run_command, write_file }
 import ./samples {
   close, later_text, map_text, put_door, put_path, register_text, rerouted_text, sample_map,
 }
 
-const preview_line = "Preview: nothing is saved, so paint nothing yet.\n"
+pub const preview_line = "Preview: nothing is saved, so paint nothing yet.\n"
 
 const empty_lists = """
   Signs to paint: 0
@@ -19,27 +16,26 @@ const empty_lists = """
 
   """
 
-// `grown` has a new door between the first two on Market Lane.
-fn with_tool(scene: fn()) {
+// The disk starts with the sample's map as `map` and its register as `old`. The map in `grown` has
+// a new door between the first two on Market Lane.
+pub fn with_tool(scene: fn()) {
   grown = map_text.replace(`"Amina"`, `"Hamisi": {"path": "Market Lane", "at": 15}, "Amina"`)
   files: [(Str, [u8]); 3] = [("map", map_text), ("grown", grown), ("old", register_text)]
   scenarios.run(main, autostart: false, files: files, scene)
 }
 
-fn failure(exit_code: Int, message: Str) -> CommandResult {
+pub fn failure(exit_code: Int, message: Str) -> CommandResult {
   CommandResult { exit_code, stderr: "doorcodes: {message}\n" }
 }
 
-fn without_baraka() -> PathMap {
+pub fn without_baraka() -> PathMap {
   var map = sample_map()
   _ = map.doors.swap_remove("Baraka")
   map
 }
 
-fn disk_files() -> Map<Text, List<u8>> { main_host().edit_disk(disk => copy disk.files) }
-
 // Saves the map as `changed`, and runs an update from it.
-fn update(map: PathMap, arguments: Str) -> CommandResult {
+pub fn update(map: PathMap, arguments: Str) -> CommandResult {
   write_file("changed", json.encode(map))
   run_command("update changed {arguments}")
 }
@@ -107,15 +103,6 @@ test "a mistake in a door's entry names the door" with scenarios {
     write_file("typo", with_juma.replace("\n", ""))
     expect run_command("update typo old -o new")
       == failure(1, `the map: door Juma, "at": must be at least 0 (line 1, column 377)`)
-    expect read_file("new") is none
-  })
-}
-
-test "nothing is saved if the old reader objects" with scenarios {
-  with_tool(() => {
-    Legacy.read_codes.answer_next(Map())
-    expect run_command("update grown old -o new")
-      == failure(3, "the old reader objects, so nothing was saved: it reads KB-1 differently")
     expect read_file("new") is none
   })
 }
@@ -261,43 +248,6 @@ test "a retired branch isn't issued again when only its door's row is left" with
     write_file("damaged", rows.replace("KB-1-2/1,active", "KB-1-2/1,retired"))
     expect run_command("update map damaged -o new")
       == failure(1, "the register: KB-1-2/1 is on KB-1-2, which isn't in the register")
-  })
-}
-
-test "a preview shows the real run's report, and changes no file" with scenarios {
-  with_tool(() => {
-    update = "update grown old {each("", "--approve KB-1/2")}"
-    files = disk_files()
-    preview = run_command("{update} --preview")
-    expect disk_files() == files
-    expect preview == CommandResult { stdout: preview_line + run_command("{update} -o new").stdout }
-  })
-}
-
-test "a preview is refused as the real run is" with scenarios {
-  with_tool(() => {
-    arguments =
-      each("map lost", "old old", "map map", "map old --approve KB-9", "map old --approve KB-1")
-    preview = run_command("update {arguments} --preview")
-    expect preview.exit_code != 0 and preview.stdout == ""
-    expect preview == run_command("update {arguments} -o new")
-  })
-}
-
-test "a preview is refused if the old reader objects" with scenarios {
-  with_tool(() => {
-    Legacy.read_codes.answer_next(Map())
-    expect run_command("update grown old --preview")
-      == failure(3, "the old reader objects, so nothing was saved: it reads KB-1 differently")
-  })
-}
-
-test "an update needs --out or --preview, and not both" with scenarios {
-  with_tool(() => {
-    result = run_command(each("update map old", "update map old -o new --preview"))
-    expect result.exit_code == 2 and result.stdout == ""
-    expect result.stderr.contains("give either --out or --preview, and not both")
-    expect read_file("new") is none
   })
 }
 
@@ -777,71 +727,6 @@ test "two mappers only get different codes if they take turns" with scenarios {
 
     put_door(edit first, "Kamau", "Market Lane", 35)
     expect update(first, "new -o third").stdout.contains("  KB-1/4  door Kamau\n")
-  })
-}
-
-test "another file is never replaced" with scenarios {
-  with_tool(() => {
-    expect run_command(each("update grown old -o old", "start grown -o old"))
-      == failure(2, `"old": it already exists`)
-    expect read_file("old") == register_text
-
-    write_file("empty", "")
-    expect run_command("start map -o empty") == failure(2, `"empty": it already exists`)
-  })
-}
-
-test "whatever fails, the register is saved whole or not at all" with scenarios {
-  with_tool(() => check_all_or_nothing("update grown old -o new"))
-}
-
-test "of two runs that save to one name, only one succeeds" with scenarios {
-  with_tool(() => check_concurrent("update grown old -o new", "update map old -o new"))
-}
-
-test "the old reader gives directions for a new code" with scenarios {
-  with_tool(() => {
-    expect run_command("update grown old -o new").exit_code == 0
-    stdout = """
-      Start at entrance KB, at bus stop.
-      There, take branch 1, Market Lane.
-      Walk 15 m, then find door 1N, Hamisi.
-
-      """
-    expect run_command("directions grown new KB-1/1N") == CommandResult { stdout }
-    expect run_command("directions map new KB-1/1N")
-      == failure(1, "KB-1/1N is misleading: the route doesn't pass Hamisi")
-    expect run_command("directions old new KB-1/1N").stderr.starts_with("doorcodes: the map: ")
-  })
-}
-
-test "directions follow a door's retired code, however many times it has changed" with scenarios {
-  with_tool(() => {
-    expect run_command("update map old -o second --approve KB-1-1 --approve KB-1-1/1").exit_code
-      == 0
-    expect run_command("update map second -o third --approve KB-1-1N/1").exit_code == 0
-    retired = each("KB-1-1/1", "KB-1-1N/1")
-    stdout = """
-      {retired} is retired. Chebet now has KB-1-1N/2.
-      Start at entrance KB, at bus stop.
-      There, take branch 1, Market Lane.
-      Walk 40 m, then take branch 1N, Pump Alley.
-      Walk 12 m, then find door 2, Chebet.
-
-      """
-    expect run_command("directions map third {retired}") == CommandResult { stdout }
-    expect run_command("directions map third KB-1-1") == failure(1, "KB-1-1 is retired")
-  })
-}
-
-test "a retired code gives no directions if its door's new one is misleading" with scenarios {
-  with_tool(() => {
-    expect run_command("update map old -o new --approve KB-1/2").exit_code == 0
-    write_file("changed", json.encode(without_baraka()))
-    expect run_command("directions changed new KB-1/2") == failure(
-      1,
-      "KB-1/2 is retired. Baraka now has KB-1/3. KB-1/3 is misleading: the route doesn't pass Baraka",
-    )
   })
 }
 
