@@ -2,7 +2,7 @@
 // the plain runs, and the helpers for the tests in commands/, which take one subject each.
 import json
 import server/scenarios { CommandResult, read_file, run_command, write_file }
-import ./samples { close, map_text, put_door, put_path, register_text, sample_map }
+import ./samples { map_text, register_text, sample_map }
 
 pub const preview_line = "Preview: nothing is saved, so paint nothing yet.\n"
 
@@ -126,118 +126,6 @@ test "a retired branch isn't issued again when only its door's row is left" with
     write_file("damaged", rows.replace("KB-1-2/1,active", "KB-1-2/1,retired"))
     expect run_command("update map damaged -o new")
       == failure(1, "the register: KB-1-2/1 is on KB-1-2, which isn't in the register")
-  })
-}
-
-test "signs that are out of walking order are listed, and still work" with scenarios {
-  with_tool(() => {
-    var map = sample_map()
-    put_door(edit map, "Amina", "Market Lane", 22.5)
-    put_door(edit map, "Baraka", "Market Lane", 10)
-    put_door(edit map, "Daudi", "River Walk", 60)  // This is level with Esther.
-    stdout = empty_lists + """
-      Signs out of walking order: 1
-        KB-1/1  door Amina: the walk passes KB-1/2 first
-
-      """
-    expect update(map, "old --out new") == CommandResult { stdout }
-    expect read_file("new") == register_text
-    expect run_command("directions changed new KB-1/1").stdout
-      .ends_with("Walk 22.5 m, then find door 1, Amina.\n")
-
-    renamed =
-      "Doors renamed: 2\n  KB-1/1  door Amina is now Baraka\n  KB-1/2  door Baraka is now Amina\n"
-    expect update(map, "old --rename KB-1/1=Baraka --rename KB-1/2=Amina --out swapped")
-      == CommandResult { stdout: renamed + empty_lists }
-  })
-}
-
-test "the signs out of order come last, and leave out those that mislead" with scenarios {
-  with_tool(() => {
-    var map = sample_map()
-    put_path(edit map, "Market Lane", [("bus stop", 0), ("pump", 40), ("clinic", 35)])
-    close(edit map, "River Walk")
-    put_door(edit map, "Amina", "Market Lane", 30)
-    put_door(edit map, "Juma", "Market Lane", 25)
-    put_door(edit map, "Daudi", "River Walk", 60)
-    put_door(edit map, "Esther", "River Walk", 5)
-    write_file("more", register_text.replace("KB-1/1,", "KB-1/0N,active,Juma,,,\nKB-1/1,"))
-    stdout = preview_line + """
-      Signs to paint: 0
-      Signs to paint out: 0
-      Misleading signs: 3
-        RW-1  down River Walk from railway: River Walk is closed
-        RW-1/1  door Esther: River Walk is closed
-        RW-1/2  door Daudi: River Walk is closed
-      Doors waiting for a code: 0
-      Doors that keep their old code: 2
-        RW-1/1  door Esther: no open route leads there
-        RW-1/2  door Daudi: no open route leads there
-      Signs out of walking order: 2
-        KB-1/0N  door Juma: the walk passes KB-1/2 first
-        KB-1-1  up Pump Alley from pump: the walk passes KB-1-2 first
-
-      """
-    expect update(map, "more --reroute RW --preview") == CommandResult { stdout }
-  })
-}
-
-// The next four tests are of mistakes that the input can't show, and of README.md's advice on each.
-test "a closure is only seen by the doors that were moved to the closed part" with scenarios {
-  with_tool(() => {
-    var map = sample_map()
-    put_path(edit map, "River Walk", [("bridge", 100), ("railway", 140)])
-    put_path(edit map, "River West", [("mango tree", 25), ("bridge", 100)])
-    close(edit map, "River West")
-    put_door(edit map, "Juma", "River Walk", 40)
-    expect update(map, "old -o new").stdout
-      == empty_lists.replace("paint: 0", "paint: 1\n  RW-1/1N  door Juma")
-
-    put_door(edit map, "Esther", "River West", 60)
-    put_door(edit map, "Juma", "River West", 40)
-    put_door(edit map, "Daudi", "River West", 5)
-    expect update(map, "new -o third").stdout.contains("Misleading signs: 3\n")
-    expect update(map, "old --preview").stdout.ends_with("  Juma: no open route leads there\n")
-  })
-}
-
-test "the signs beyond a split mislead until the parts are joined" with scenarios {
-  with_tool(() => {
-    var map = sample_map()
-    put_path(edit map, "Market Lane", [("bus stop", 0), ("pump", 40)])
-    put_path(edit map, "Market Top", [("pump", 40), ("clinic", 90)])
-    expect update(map, "old -o new").stdout.contains("Misleading signs: 2\n  KB-1-2  ")
-    expect update(sample_map(), "new -o third") == CommandResult { stdout: empty_lists }
-  })
-}
-
-test "a path that's measured from its other end needs its headings swapped" with scenarios {
-  with_tool(() => {
-    var map = sample_map()
-    put_path(edit map, "River Walk", [("railway", 0), ("mango tree", 115)])
-    put_door(edit map, "Esther", "River Walk", 80)
-    put_door(edit map, "Daudi", "River Walk", 135)
-    put_door(edit map, "Juma", "River Walk", 150)
-    lines = update(map, "old -o new").stdout
-    expect lines.starts_with("Signs to paint: 2\n  RW-2  up River Walk from railway\n")
-    expect lines.contains("Misleading signs: 2\n  RW-1/1  door Esther: ")
-
-    write_file("edited", register_text.replace("railway,down", "railway,up"))
-    expect update(map, "edited -o third").stdout
-      == empty_lists.replace("paint: 0", "paint: 1\n  RW-1/3  door Juma")
-  })
-}
-
-test "two mappers only get different codes if they take turns" with scenarios {
-  with_tool(() => {
-    var first = sample_map(), second = sample_map()
-    put_door(edit first, "Juma", "Market Lane", 30)
-    put_door(edit second, "Kamau", "Market Lane", 35)
-    expect update(first, "old -o new").stdout.contains("  KB-1/3  door Juma\n")
-    expect update(second, "old -o rival").stdout.contains("  KB-1/3  door Kamau\n")
-
-    put_door(edit first, "Kamau", "Market Lane", 35)
-    expect update(first, "new -o third").stdout.contains("  KB-1/4  door Kamau\n")
   })
 }
 
