@@ -2,7 +2,7 @@
 // the plain runs, and the helpers for the tests in commands/, which take one subject each.
 import json
 import server/scenarios { CommandResult, read_file, run_command, write_file }
-import ./samples { map_text, register_text, sample_map }
+import ./samples { close, map_text, put_door, register_text, sample_map }
 
 pub const preview_line = "Preview: nothing is saved, so paint nothing yet.\n"
 
@@ -45,6 +45,45 @@ test "start writes a first register" with scenarios {
   })
 }
 
+test "a first register leaves out a door that can't be reached, and is ready to use"
+    with scenarios {
+  with_tool(() => {
+    var map = sample_map()
+    _ = map.entrances.swap_remove("RW")
+    write_file("open", json.encode(map))
+    close(edit map, "Clinic Path")
+    write_file("blocked", json.encode(map))
+    stdout = """
+      Signs to paint: 9
+        KB-1  up Market Lane from bus stop
+        KB-1/1  door Amina
+        KB-1/2  door Baraka
+        KB-1-1  up Pump Alley from pump
+        KB-1-1/1  door Chebet
+        KB-1-1-1  down River Walk from mango tree
+        KB-1-1-1/1  door Daudi
+        KB-1-1-2  up River Walk from mango tree
+        KB-1-1-2/1  door Esther
+      Signs to paint out: 0
+      Misleading signs: 0
+      Doors waiting for a code: 1
+        Faraji: no open route leads there
+
+      """
+    expect run_command("start blocked --out first") == CommandResult { stdout }
+    expect run_command("update open first --out first") == failure(2, `"first": it already exists`)
+
+    directions = """
+      Start at entrance KB, at bus stop.
+      There, take branch 1, Market Lane.
+      Walk 40 m, then take branch 1, Pump Alley.
+      Walk 30 m, then take branch 1, River Walk.
+
+      """
+    expect run_command("directions blocked first KB-1-1-1") == CommandResult { stdout: directions }
+  })
+}
+
 test "update adds a code, and can be repeated" with scenarios {
   with_tool(() => {
     stdout = """
@@ -63,6 +102,28 @@ test "update adds a code, and can be repeated" with scenarios {
   })
 }
 
+test "new doors skip retired codes, and keep to the painted approach" with scenarios {
+  with_tool(() => {
+    var map = sample_map()
+    map.entrances["MT"] = "mango tree"
+    put_door(edit map, "Hamisi", "Market Lane", 15)
+    put_door(edit map, "Kamau", "Market Lane", 30)
+    put_door(edit map, "Gathoni", "Pump Alley", 28)
+    write_file("more", register_text + "KB-1/1N,retired,Juma,,,\nKB-1/3,retired,Imani,,,\n")
+    stdout = """
+      Signs to paint: 3
+        KB-1/1U  door Hamisi
+        KB-1/4  door Kamau
+        KB-1-1/2  door Gathoni
+      Signs to paint out: 0
+      Misleading signs: 0
+      Doors waiting for a code: 0
+
+      """
+    expect update(map, "more --out new") == CommandResult { stdout }
+  })
+}
+
 test "approved codes are replaced" with scenarios {
   with_tool(() => {
     expect run_command("update map old -o new --approve KB-1/1 --approve KB-1/2").exit_code == 0
@@ -74,11 +135,16 @@ test "approved codes are replaced" with scenarios {
 test "a run that's refused says why, and saves nothing" with scenarios {
   with_tool(() => {
     write_file("empty", "")
+    write_file("twice", register_text + "RW-1/3,active,Amina,,,\n")
     write_file("blocked", map_text.replace(`{"clinic": 0}`, `{"clinic": 0}, "closed": true`))
     write_file("typo", map_text.replace(`"path": "Pump Alley"`, `"path": "Pump"`))
     expect run_command("update map lost -o new") == failure(2, `"lost": no such file or folder`)
     expect run_command("update map empty -o new")
       == failure(1, "the register: the columns must be code,status,door,path,junction,heading")
+    expect run_command("update map twice -o new")
+      == failure(1, "the register: Amina has two active codes")
+    expect run_command("update map old --reroute KB-9 --preview")
+      == failure(1, "can't reroute KB-9: it isn't in the register")
     expect run_command("update typo old -o new")
       == failure(1, "the map: door Chebet is on Pump, which isn't a path")
     expect run_command("update map old -o new --approve KB-9")

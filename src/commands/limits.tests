@@ -1,6 +1,6 @@
 // Mistakes that the input can't show, and README.md's advice on each.
-import server/scenarios { CommandResult, write_file }
-import ../main { empty_lists, update, with_tool }
+import server/scenarios { CommandResult, read_file, write_file }
+import ../main { empty_lists, failure, preview_line, update, with_tool, without_baraka }
 import ../samples { close, put_door, put_path, register_text, sample_map }
 
 test "a closure is only seen by the doors that were moved to the closed part" with scenarios {
@@ -58,5 +58,36 @@ test "two mappers only get different codes if they take turns" with scenarios {
 
     put_door(edit first, "Kamau", "Market Lane", 35)
     expect update(first, "new -o third").stdout.contains("  KB-1/4  door Kamau\n")
+  })
+}
+
+test "approving a door's code doesn't free its name, and editing its rows does" with scenarios {
+  with_tool(() => {
+    var map = sample_map()
+    _ = map.doors.swap_remove("Faraji")
+    expect update(map, "old --approve KB-1-2/1 -o gone").exit_code == 0
+
+    _ = map.doors.swap_remove("Amina")
+    put_door(edit map, "Faraji", "Market Lane", 10)
+    for previous in ["old --approve KB-1-2/1", "gone"] {
+      expect update(map, "{previous} --rename KB-1/1=Faraji -o new")
+        == failure(1, "can't rename KB-1/1: the door at KB-1-2/1 would be called Faraji too")
+    }
+
+    rows = read_file("gone") else panic("it was saved")
+    write_file("edited", rows.replace("Faraji", "Faraji's old house"))
+    expect update(map, "edited --rename KB-1/1=Faraji -o new").stdout
+      == "Doors renamed: 1\n  KB-1/1  door Amina is now Faraji\n" + empty_lists
+  })
+}
+
+test "a mistyped code gets through if its door is off the map, and a preview shows it"
+    with scenarios {
+  with_tool(() => {
+    var map = without_baraka()
+    _ = map.doors.swap_remove("Amina")
+    put_door(edit map, "Zawadi", "Market Lane", 10)
+    expect update(map, "old --rename KB-1/2=Zawadi --preview").stdout
+      .starts_with(preview_line + "Doors renamed: 1\n  KB-1/2  door Baraka is now Zawadi\n")
   })
 }
