@@ -1,88 +1,21 @@
 // Lives through the changes of small random neighborhoods, and checks the rules after each one. The
 // checks come from the spec's words, and use none of the code that chooses or follows routes.
 import json
-import random { Rng }
-import ./codes { Code, Route }
-import ./labels { Label }
+import random
+import ./codes { Code }
 import ./legacy { Legacy }
-import ./maps { Door, Footpath, Metres, Name, PathMap, Position }
-import ./model { can_walk, last_stretch }
-import ./registers { Branch, Heading, Place, Register }
+import ./maps { Door, Footpath, PathMap }
+import ./registers { Place, Register }
 import ./renames { BadRename, Rename }
 import ./report
 import ./reroutes { Hold }
 import ./revisions { Refusal, Revision }
-import ./samples { close, door_codes, scope }
-
-// There are few junctions and positions, so that loops and ties are common.
-fn any_junction(edit rng: Rng) -> Name { "j{rng.below(7)}" }
-fn any_position(edit rng: Rng) -> Position { Metres.units(50 * rng.below(12)) }
-fn any_path(edit rng: Rng, map: PathMap) -> Name { "p{rng.below(map.paths.size)}" }
-
-fn add_path(edit rng: Rng, edit map: PathMap) {
-  var path = Footpath { junctions: Map() }
-  for _ in 0..=rng.below(4) {
-    path.junctions[any_junction(edit rng)] = any_position(edit rng)
-  }
-
-  map.paths["p{map.paths.size}"] = path
+import ./samples { close, door_codes, door_names, scope }
+import ./history/generators {
+  add_path, any_approvals, any_map, any_path, any_position, any_register, any_renames, any_starts,
+  any_street, any_survey, any_upheaval, change, put_any_door, shuffled,
 }
-
-// Adds a door, or moves one.
-fn put_door(edit rng: Rng, edit map: PathMap) {
-  map.doors["d{rng.below(60)}"] = Door { path: any_path(edit rng, map), at: any_position(edit rng) }
-}
-
-fn put_entrance(edit rng: Rng, edit map: PathMap) {
-  path = map.paths.get(any_path(edit rng, map)) else panic("it's on the map")
-  map.entrances["E{rng.below(2)}"] = path.junctions.keys()[0]
-}
-
-fn any_map(edit rng: Rng) -> PathMap {
-  var map = PathMap { entrances: Map(), paths: Map(), doors: Map() }
-  for _ in 0..6 { add_path(edit rng, edit map) }
-  for _ in 0..2 { put_entrance(edit rng, edit map) }
-  for _ in 0..8 { put_door(edit rng, edit map) }
-  map
-}
-
-fn change(edit rng: Rng, edit map: PathMap) {
-  name = any_path(edit rng, map)
-  match rng.below(12) {
-    0..=2 => if edit map.paths.get(name) is some(path) { path.closed = not path.closed }
-    3 => if edit map.paths.get(name) is some(path) {
-      path.junctions[any_junction(edit rng)] = any_position(edit rng)
-    }
-    4 => add_path(edit rng, edit map)
-    5 => put_entrance(edit rng, edit map)
-    6 => _ = map.doors.swap_remove("d{rng.below(60)}")
-    else => put_door(edit rng, edit map)
-  }
-}
-
-fn paths_in_reach(map: PathMap) -> Set<Name> {
-  var junctions = Set.of(map.entrances.values()), paths = Set<Name>()
-  for _ in 0..map.paths.size {
-    for name, path in map.paths {
-      if not path.closed and path.junctions.keys().any(junction => junctions.has(junction)) {
-        paths.add(name)
-        junctions.extend(path.junctions.keys())
-      }
-    }
-  }
-
-  paths
-}
-
-fn is_before(map: PathMap, register: Register, a: Code, b: Code) -> Bool {
-  a.route == b.route
-    and a.kind == b.kind
-    and register.is_active(a)
-    and register.is_active(b)
-    and last_stretch(map, register, a) is some(near)
-    and last_stretch(map, register, b) is some(far)
-    and near < far
-}
+import ./history/model { can_walk, is_before, last_stretch, paths_in_reach }
 
 fn check_codes(map: PathMap, previous: Register, approved: [Code], revision: Revision) {
   now = revision.register
@@ -231,18 +164,6 @@ fn listed(text: Str, title: Str) -> List<Text> {
   lines[1..end].map(line => "{line.trim().cut(' ').0}")
 }
 
-// Approves a few codes, and sometimes a branch along with all that's on it.
-fn any_approvals(edit rng: Rng, register: Register) -> List<Code> {
-  var approved = register.entries.keys().filter(_ => rng.below(15) == 0)
-  for code in register.sorted_codes() {
-    if code.route.last_branch() is some(last) and approved.has(last) and rng.below(8) > 0 {
-      approved.push(code)
-    }
-  }
-
-  approved
-}
-
 // Carries out approvals as a mapper would in a text editor. That gives none if it leaves an active
 // code on a retired branch.
 fn retired_by_hand(register: Register, approved: [Code]) -> Register? {
@@ -292,19 +213,6 @@ test "the rules hold through years of changes" (seed: u64) {
   }
 }
 
-// Leaves out some doors and junctions, as a slip or a split would, and closes some paths.
-fn any_survey(edit rng: Rng, ground: PathMap) -> PathMap {
-  var map = copy ground
-  map.doors.retain((_, _) => rng.below(5) > 0)
-  for name, path in ground.paths {
-    var junctions = copy path.junctions
-    junctions.retain((junction, _) => ground.entrances.values().has(junction) or rng.below(5) > 0)
-    map.paths[name] = Footpath { junctions, closed: rng.below(10) == 0 }
-  }
-
-  map
-}
-
 test "if nothing moves, the signs on the ground stay in order whatever the maps leave out" (
   seed: u64,
 ) {
@@ -331,40 +239,9 @@ test "if nothing moves, the signs on the ground stay in order whatever the maps 
   }
 }
 
-// Paints signs along random walks, with random numbers. A history seldom gives a path rival
-// approaches, or puts its signs out of order, and this usually does.
-fn any_register(edit rng: Rng, map: PathMap) -> Register {
-  var register = Register.empty(), routes = map.entrances.keys().map(entrance => Route { entrance })
-  var places = List<Place>()
-  for name, _ in map.doors { places.push(:door(name)) }
-  for path, footpath in map.paths {
-    for junction, _ in footpath.junctions {
-      for heading in Heading.all { places.push(:branch(Branch { path, junction, heading })) }
-    }
-  }
-
-  for _ in 0..300 {
-    route = copy routes[rng.below(routes.size)]
-    place = places[rng.below(places.size)]
-    label = Label.read("{1 + rng.below(9)}") else panic("it's a number")
-    code = Code { route, kind: place.kind(), label }
-    if register.entries.has(code)
-        or model.stretch(map, register, route, place) is none
-        or (place is :door(door) and register.coded_doors.has(door))
-        or register.entries.any((other, entry) => other.route == route and entry.place == place) {
-      continue
-    }
-
-    register.issue(code, place)
-    if code.kind == :branch { routes.push(code.onward()) }
-  }
-
-  register
-}
-
 test "the rules hold whatever was painted before" (seed: u64) {
   var rng = random.new(seed), map = any_map(edit rng)
-  for _ in 0..30 { put_door(edit rng, edit map) }
+  for _ in 0..30 { put_any_door(edit rng, edit map) }
   register = any_register(edit rng, map)
   for _ in 0..3 { change(edit rng, edit map) }
   _ = checked_revision(map, register, [])
@@ -452,23 +329,9 @@ fn checked_rerouting(
   expected
 }
 
-fn any_starts(edit rng: Rng, register: Register) -> List<Text> {
-  codes = register.entries.keys()
-  entrances = Set.of(codes.map(code => code.route.entrance)).keys()
-  entrances.filter(_ => rng.below(4) > 0)
-    + codes.filter(_ => rng.below(6) == 0).map(code => "{code}")
-}
-
-// Moves many doors and junctions, so that the signs that are kept often hold up other doors.
-fn any_upheaval(edit rng: Rng, edit map: PathMap) {
-  for _ in 0..30 { put_door(edit rng, edit map) }
-  for _ in 0..10 { change(edit rng, edit map) }
-  map = any_survey(edit rng, map)
-}
-
 test "rerouting gives what a mapper would work out by hand" (seed: u64) {
   var rng = random.new(seed), ground = any_map(edit rng)
-  for _ in 0..40 { put_door(edit rng, edit ground) }
+  for _ in 0..40 { put_any_door(edit rng, edit ground) }
   for register in [
     any_register(edit rng, ground),
     revisions.revise(ground, Register.empty(), []).register,
@@ -485,26 +348,6 @@ test "rerouting gives what a mapper would work out by hand" (seed: u64) {
     _ = checked_rerouting(ground, next.register, [], starts)
       else panic("only an approval is ever refused")
   }
-}
-
-// Many alleys leave one street, so their signs share a row.
-fn any_street(edit rng: Rng) -> PathMap {
-  var map = PathMap { entrances: Map.of_pairs([("E", "gate")]), paths: Map(), doors: Map() }
-  var street = Footpath { junctions: Map.of_pairs([("gate", 0)]) }
-  for n in 0..12 {
-    if rng.below(6) > 0 {
-      street.junctions["j{n}"] = Metres.units(100 * (n / 2 + rng.below(4)))
-    }
-
-    map.paths["p{n}"] = Footpath { junctions: Map.of_pairs([("j{n}", 0)]) }
-  }
-
-  for n in 0..8 {
-    map.doors["d{n}"] = Door { path: any_path(edit rng, map), at: 1 }
-  }
-
-  map.paths["street"] = street
-  map
 }
 
 test "the branches that a rerouting keeps hold up just the doors that they should" (seed: u64) {
@@ -543,52 +386,9 @@ fn renamed_by_hand(map: PathMap, register: Register, given: [Rename]) -> Registe
   if door_names(edited).size == door_names(register).size { edited } else { none }
 }
 
-// Returns the name of each door that has or had a code.
-fn door_names(register: Register) -> Set<Name> {
-  var names = Set<Name>()
-  for _, entry in register.entries {
-    if entry.place is :door(door) { names.add(door) }
-  }
-
-  names
-}
-
-// Passes names around among a few doors, brings in some new ones or those of doors that have gone,
-// and sometimes makes a slip.
-fn any_renames(edit rng: Rng, edit map: PathMap, register: Register) -> List<Rename> {
-  var chosen = door_codes(register), given = List<Rename>()
-  chosen.retain((door, _) => map.doors.has(door) and rng.below(4) == 0)
-  var names = chosen.keys()
-  rng.shuffle(edit names)
-  gone = door_names(register).difference(register.coded_doors).keys()
-  for at, code in chosen.values() {
-    name: Name = match rng.below(15) {
-      0 => rng.choice(gone) else names[at]
-      1..=5 => "n{rng.below(30)}"
-      else => names[at]
-    }
-
-    map.doors[name] = map.doors.get(names[at]) else panic("it's on the map")
-    given.push(Rename { code, name })
-  }
-
-  for name in names {
-    if not given.any(rename => rename.name == name) and rng.below(10) > 0 {
-      _ = map.doors.swap_remove(name)
-    }
-  }
-
-  if rng.below(3) == 0 and rng.choice(register.entries.keys()) is some(code) {
-    given.push(Rename { code, name: "d{rng.below(60)}" })
-  }
-
-  rng.shuffle(edit given)
-  given
-}
-
 test "renames give what a mapper would type by hand, and old addresses follow them" (seed: u64) {
   var rng = random.new(seed), map = any_map(edit rng), register = Register.empty()
-  for _ in 0..20 { put_door(edit rng, edit map) }
+  for _ in 0..20 { put_any_door(edit rng, edit map) }
   for _ in 0..8 {
     given = any_renames(edit rng, edit map, register)
     expected = renamed_by_hand(map, register, given) else {
@@ -630,15 +430,9 @@ test "renames give what a mapper would type by hand, and old addresses follow th
   }
 }
 
-fn shuffled<K: Key + Copy, V: Copy>(edit rng: Rng, items: Map<K, V>) -> Map<K, V> {
-  var pairs = items.map((key, value) => (key, value))
-  rng.shuffle(edit pairs)
-  Map.of_pairs(pairs)
-}
-
 test "the order of the map's lines and the register's rows doesn't matter" (seed: u64) {
   var rng = random.new(seed), map = any_map(edit rng)
-  for _ in 0..30 { put_door(edit rng, edit map) }
+  for _ in 0..30 { put_any_door(edit rng, edit map) }
   register = any_register(edit rng, map)
 
   var other_map = PathMap {

@@ -49,3 +49,13 @@ pub fn door_codes(register: Register) -> Map<Name, Code> {
 
   doors
 }
+
+// Returns the name of each door that has or had a code.
+pub fn door_names(register: Register) -> Set<Name> {
+  var names = Set<Name>()
+  for _, entry in register.entries {
+    if entry.place is :door(door) { names.add(door) }
+  }
+
+  names
+}

@@ -1,9 +1,9 @@
-// A slow, plain model of walks and approaches. It's written from NOTES.md, and uses none of the
-// code that chooses or follows routes.
-import ./codes { Code, Route }
-import ./labels { Label }
-import ./maps { Metres, Name, PathMap, Position }
-import ./registers { Branch, Entry, Place, Register }
+// A slow, plain model of walks and approaches. It's written from the rules in NOTES.md and
+// README.md, and uses none of the code that chooses or follows routes.
+import ../codes { Code, Route }
+import ../labels { Label }
+import ../maps { Metres, Name, PathMap, Position }
+import ../registers { Branch, Entry, Place, Register }
 
 fn position(map: PathMap, path: Name, place: Place) -> Position? {
   match place {
@@ -67,6 +67,31 @@ pub fn can_walk(map: PathMap, register: Register, code: Code) -> Bool {
 
   if code.route.last_branch() is some(last) and not can_walk(map, register, last) { return false }
   last_stretch(map, register, code) is not none
+}
+
+// Both signs are active, and a walker passes `a` on the way to `b`.
+pub fn is_before(map: PathMap, register: Register, a: Code, b: Code) -> Bool {
+  a.route == b.route
+    and a.kind == b.kind
+    and register.is_active(a)
+    and register.is_active(b)
+    and last_stretch(map, register, a) is some(near)
+    and last_stretch(map, register, b) is some(far)
+    and near < far
+}
+
+pub fn paths_in_reach(map: PathMap) -> Set<Name> {
+  var junctions = Set.of(map.entrances.values()), paths = Set<Name>()
+  for _ in 0..map.paths.size {
+    for name, path in map.paths {
+      if not path.closed and path.junctions.keys().any(junction => junctions.has(junction)) {
+        paths.add(name)
+        junctions.extend(path.junctions.keys())
+      }
+    }
+  }
+
+  paths
 }
 
 // Returns the working sign of the same kind that a walker passes just before this one. Level signs
