@@ -1,16 +1,15 @@
 #!/usr/bin/env python3
 """Checks that each command of the built program, $PROGRAM, says so when its output is lost."""
-import os
-import subprocess
 from pathlib import Path
 
-SAMPLE = Path(__file__).resolve().parent.parent / "sample"
+from harness import SAMPLE, attempt
+
 MAP, REGISTER = SAMPLE / "map.json", SAMPLE / "register.csv"
 
 
 def check_loss(arguments, message):
     with open("/dev/full", "w") as full:
-        done = subprocess.run([os.environ["PROGRAM"], *arguments], stdout=full, stderr=subprocess.PIPE, text=True)
+        done = attempt(*arguments, stdout=full)
     expected = f'doorcodes: {message}: "standard output": the disk is full\n'
     assert (done.returncode, done.stderr) == (2, expected), done
 

@@ -1,18 +1,13 @@
 #!/usr/bin/env python3
 """Tests the old Python module by itself."""
 import json
-import sys
 import unittest
-from pathlib import Path
 
-PROJECT = Path(__file__).resolve().parent.parent
-sys.dont_write_bytecode = True
-sys.path.insert(0, str(PROJECT / "legacy"))
-
+from harness import SAMPLE
 from door_register import BadRegister, NoDirections, Reader, write_register
 
-MAP = (PROJECT / "sample/map.json").read_text()
-REGISTER = (PROJECT / "sample/register.csv").read_text()
+MAP = (SAMPLE / "map.json").read_text()
+REGISTER = (SAMPLE / "register.csv").read_text()
 
 
 def changed_map(closed=None, **doors):

@@ -1,10 +1,9 @@
 #!/usr/bin/env python3
 """Has the built program, $PROGRAM, rename 10,000 of 120,000 doors, each of which has an old address."""
 import json
-import os
-import subprocess
 from pathlib import Path
-from time import monotonic
+
+from harness import run
 
 ALLEYS, DOORS_PER_ALLEY = 5000, 24
 places = [(alley, at) for alley in range(1, ALLEYS + 1) for at in range(1, DOORS_PER_ALLEY + 1)]
@@ -24,10 +23,6 @@ def register(names, retired):
     return "\n".join(rows) + "\n"
 
 
-def run(*arguments):
-    return subprocess.run([os.environ["PROGRAM"], *arguments], stdout=subprocess.PIPE, encoding="utf-8", check=True).stdout
-
-
 # Each of the chosen doors takes the name of the next, and the last gets a new one.
 chosen = places[::12]
 old_names = {(alley, at): f"door {alley} {at}" for alley, at in places}
@@ -40,10 +35,7 @@ Path("map").write_text(json.dumps({"entrances": {"A": "corner 1"}, "paths": path
 Path("old").write_text(register(old_names, set(chosen)))
 
 options = [f"--rename={code(*place)}={new_names[place]}" for place in reversed(chosen)]
-began = monotonic()
 report = run("update", "map", "old", *options, "--out", "new")
-print(f"{len(options)} renames: {monotonic() - began:.1f} s")
-
 assert report.splitlines() == [
     "Doors renamed: 10000",
     *(f"  {code(*place)}  door {old_names[place]} is now {new_names[place]}" for place in chosen),

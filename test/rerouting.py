@@ -1,19 +1,10 @@
 #!/usr/bin/env python3
 """Has the built program, $PROGRAM, reroute half of 120,000 doors, and follow long chains of waits."""
 import json
-import os
-import subprocess
-import sys
 from pathlib import Path
-from time import monotonic
 
-sys.dont_write_bytecode = True
-sys.path.insert(0, str(Path(__file__).resolve().parent.parent / "legacy"))
-
+from harness import run
 import door_register
-
-# Each run takes seconds. One that renumbered everything for each link of a chain would take hours.
-TIME_LIMIT = 120
 
 
 def reroute(name, survey, change):
@@ -21,10 +12,7 @@ def reroute(name, survey, change):
     Path(f"{name}-old").write_text(door_register.write_register(json.dumps(survey)))
     change(survey)
     Path(f"{name}-map").write_text(json.dumps(survey))
-    command = [os.environ["PROGRAM"], "update", f"{name}-map", f"{name}-old", "--reroute", "A", "--out", f"{name}-new"]
-    began = monotonic()
-    report = subprocess.run(command, stdout=subprocess.PIPE, text=True, check=True, timeout=TIME_LIMIT).stdout
-    print(f"{name}: {monotonic() - began:.1f} s")
+    report = run("update", f"{name}-map", f"{name}-old", "--reroute", "A", "--out", f"{name}-new")
 
     lists = {}
     for line in report.splitlines():

@@ -2,26 +2,13 @@
 """Takes the built program, $PROGRAM, through a year of a large settlement, and two odd shapes."""
 import csv
 import json
-import os
 import random
-import subprocess
-import sys
-import time
 from pathlib import Path
 
-sys.dont_write_bytecode = True
-sys.path.insert(0, str(Path(__file__).resolve().parent.parent / "legacy"))
-
+from harness import run
 import door_register
 
 rng = random.Random(1)
-
-
-def run(*arguments):
-    began = time.monotonic()
-    done = subprocess.run([os.environ["PROGRAM"], *arguments], stdout=subprocess.PIPE, text=True, check=True)
-    print(f"{' '.join(arguments[:5])}: {time.monotonic() - began:.1f} s")
-    return done.stdout
 
 
 def add_doors(survey, count):

@@ -1,10 +1,9 @@
 #!/usr/bin/env python3
 """Has the built program, $PROGRAM, report on a lane whose 120,000 doors are in reverse order."""
 import json
-import os
-import subprocess
 from pathlib import Path
-from time import monotonic
+
+from harness import run
 
 DOORS = 120_000
 numbers = range(1, DOORS + 1)
@@ -14,11 +13,7 @@ Path("old").write_text("\n".join(rows + [f"A-1/{n},active,d{n},,," for n in numb
 doors = {f"d{n}": {"path": "lane", "at": DOORS - n} for n in numbers}
 Path("map").write_text(json.dumps({"entrances": {"A": "gate"}, "paths": {"lane": {"junctions": {"gate": 0}}}, "doors": doors}))
 
-began = monotonic()
-command = [os.environ["PROGRAM"], "update", "map", "old", "--out", "new"]
-report = subprocess.run(command, stdout=subprocess.PIPE, text=True, check=True).stdout
-print(f"{DOORS} doors: {monotonic() - began:.1f} s")
-
+report = run("update", "map", "old", "--out", "new")
 assert report.splitlines() == [
     "Signs to paint: 0",
     "Signs to paint out: 0",
