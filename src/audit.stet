@@ -2,7 +2,7 @@
 // codes.
 part proofs/audit
 
-import ./codes { Code, Kind, Route }
+import ./codes { Code, Series }
 import ./labels { Label }
 import ./maps { Metres, Name, PathMap }
 import ./numbering { Obstacle }
@@ -63,7 +63,7 @@ pub spec fn new_codes_sort_with_returning_signs(
 }
 
 // The register has no positions, so where the sign was is taken to be anywhere that's in order with
-// the painted signs that stayed. The later map keeps the rest of its row in today's order.
+// the painted signs that stayed. The later map keeps the rest of its series in today's order.
 spec fn comes_back(
   map: PathMap,
   later: PathMap,
@@ -72,7 +72,7 @@ spec fn comes_back(
   back: Code,
 ) -> Bool {
   not walks.is_placed(map, now, back) and every a, _ in now.entries {
-    if share_a_row(a, back) and walks.is_placed(map, now, a) {
+    if share_a_series(a, back) and walks.is_placed(map, now, a) {
       walks.is_placed(later, now, a)
         and (not previous.entries.has(a) or sort_as_walked(later, now, a, back))
         and every b, _ in now.entries {
@@ -84,7 +84,7 @@ spec fn comes_back(
   }
 }
 
-spec fn share_a_row(a: Code, b: Code) -> Bool { a.route == b.route and a.kind == b.kind }
+spec fn share_a_series(a: Code, b: Code) -> Bool { a.route == b.route and a.kind == b.kind }
 
 spec fn sort_as_walked(map: PathMap, register: Register, a: Code, b: Code) -> Bool {
   (not walks.comes_before(map, register, a, b) or a.label < b.label)
@@ -95,13 +95,13 @@ pub fn new_codes_are_in_order(map: PathMap, previous: Register, now: Register) -
   claim if result { new_codes_sort_as_walked(map, previous, now) }
   claim if result { new_codes_sort_with_returning_signs(map, previous, now) }
 
-  var rows = Map<(Route, Kind), List<Sign>>(), unplaced = Map<(Route, Kind), List<Label>>()
+  var placed = Map<Series, List<Sign>>(), unplaced = Map<Series, List<Label>>()
   for code, entry in now.entries {
     invariant every done, found in now.entries {
       if not _rest.has(done)
           and found.status == :active
           and walks.distance_to(map, now, done.route, found.place) is some(distance) {
-        rows.get((done.route, done.kind)) is some(signs) and signs.has(Sign {
+        placed.get(done.series()) is some(signs) and signs.has(Sign {
           label: done.label,
           distance,
           is_new: not previous.entries.has(done),
@@ -111,28 +111,28 @@ pub fn new_codes_are_in_order(map: PathMap, previous: Register, now: Register) -
 
     invariant every done, _ in now.entries {
       if not _rest.has(done) and now.is_active(done) and not walks.is_placed(map, now, done) {
-        unplaced.get((done.route, done.kind)) is some(labels) and labels.has(done.label)
+        unplaced.get(done.series()) is some(labels) and labels.has(done.label)
       }
     }
 
-    invariant has_only_placed_signs(map, previous, now, rows)
+    invariant has_only_placed_signs(map, previous, now, placed)
 
     if entry.status == :retired { continue }
     distance = walks.distance_to(map, now, code.route, entry.place) else {
       if not code.route.turns.is_empty() {
-        unplaced.get_or_insert((code.route, code.kind), []).push(code.label)
+        unplaced.get_or_insert(code.series(), []).push(code.label)
       }
 
       continue
     }
 
     sign = Sign { label: code.label, distance, is_new: not previous.entries.has(code) }
-    rows.get_or_insert((code.route, code.kind), []).push(sign)
+    placed.get_or_insert(code.series(), []).push(sign)
   }
 
-  if not rows.all((_, signs) => is_in_order(signs)) { return false }
-  for row, labels in unplaced {
-    if rows.get(row) is some(signs) and not are_parted(signs, labels) { return false }
+  if not placed.all((_, signs) => is_in_order(signs)) { return false }
+  for series, labels in unplaced {
+    if placed.get(series) is some(signs) and not are_parted(signs, labels) { return false }
   }
 
   prove new_codes_sort_as_walked(map, previous, now)
@@ -140,7 +140,7 @@ pub fn new_codes_are_in_order(map: PathMap, previous: Register, now: Register) -
     if not previous.entries.has(code)
         and walks.is_placed(map, now, code)
         and not code.route.turns.is_empty() {
-      rows.get((code.route, code.kind)) is some(signs)
+      placed.get(code.series()) is some(signs)
         and any sign in signs { sign.is_new and sign.label == code.label }
     }
   }

@@ -18,6 +18,14 @@ pub table Kind | separator: Str {
 // `route` leads to where the sign stands, so for the branch KB-1-2 it's KB-1.
 pub data Code { route: Route, kind: Kind, label: Label }
 
+// The codes of one kind on one route: a branch's doors, or the branches that leave it. They differ
+// only in their labels, and it's within a series that signs have a walking order.
+pub data Series { route: Route, kind: Kind }
+
+pub fn Code.series(self) -> Series { Series { route: @route, kind: @kind } }
+
+pub fn Series.code(self, label: Label) -> Code { Code { route: @route, kind: @kind, label } }
+
 // Returns the code of the last branch that's taken, or none at the entrance.
 pub fn Route.last_branch(self) -> Code? {
   // The claims about walks all rely on this function, so it has claims of its own.
@@ -46,7 +54,7 @@ pub fn Code.sort_key(self) -> (Text, List<Label>, Label) {
   }
 }
 
-// Signs of one kind on one route are listed in the order of their labels.
+// The signs of a series are listed in the order of their labels.
 pub proof fn sort_key_follows_label(a: Code, b: Code) {
   require a.route == b.route, a.kind == b.kind, a.label < b.label
   claim a.sort_key() < b.sort_key()

@@ -1,5 +1,5 @@
 // Finds the signs that still work, but that a walker meets out of the order of their codes.
-import ./codes { Code, Kind, Route }
+import ./codes { Code, Series }
 import ./labels { Label }
 import ./maps { Metres, PathMap }
 import ./registers { Register }
@@ -18,7 +18,8 @@ spec fn are_out_of_order(map: PathMap, register: Register, passed: Code, code: C
     and code.label < passed.label
 }
 
-// Each pair that's listed is out of order, and wherever two signs are, their row has such a pair.
+// Each pair that's listed is out of order, and wherever two signs are, their series has such a
+// pair.
 pub spec fn is_listed(map: PathMap, register: Register, pairs: Map<Code, Code>) -> Bool {
   (every code, passed in pairs { are_out_of_order(map, register, passed, code) })
     and every a, _ in register.entries {
@@ -35,24 +36,22 @@ pub fn find(map: PathMap, register: Register, misleading: Map<Code, Fault>) -> M
   proved require walks.lists_misleading(map, register, misleading)
   claim is_listed(map, register, result)
 
-  rows = working_rows(map, register, misleading)
+  by_series = working_signs(map, register, misleading)
   var pairs = Map<Code, Code>()
-  for (route, kind), signs in rows {
+  for series, signs in by_series {
     invariant every code, passed in pairs { are_out_of_order(map, register, passed, code) }
-    invariant every row, done in rows {
-      _rest.has(row)
-        or rise_as_walked(done)
-        or any code, _ in pairs { (code.route, code.kind) == row }
+    invariant every other, done in by_series {
+      _rest.has(other) or rise_as_walked(done) or any code, _ in pairs { code.series() == other }
     }
 
     spec before = pairs
     for at, (passed, sign) in steps_down(signs) {
       invariant every code, other in pairs { are_out_of_order(map, register, other, code) }
       invariant every code, _ in before { pairs.has(code) }
-      invariant at == 0 or any code, _ in pairs { code.route == route and code.kind == kind }
+      invariant at == 0 or any code, _ in pairs { code.series() == series }
 
-      code = Code { route: copy route, kind, label: sign.label }
-      higher = Code { ..code, label: passed.label }
+      code = series.code(sign.label)
+      higher = series.code(passed.label)
       prove stands_at(map, register, code, sign.distance)
         and stands_at(map, register, higher, passed.distance)
       proof walks.distance_gives_walking_order(map, register, higher, code)
@@ -63,7 +62,7 @@ pub fn find(map: PathMap, register: Register, misleading: Map<Code, Fault>) -> M
   prove every a, _ in register.entries {
     every b, _ in register.entries {
       if are_out_of_order(map, register, a, b) {
-        rows.get((a.route, a.kind)) is some(signs) and not rise_as_walked(signs)
+        by_series.get(a.series()) is some(signs) and not rise_as_walked(signs)
       }
     }
   }
@@ -78,35 +77,35 @@ spec fn stands_at(map: PathMap, register: Register, code: Code, distance: Metres
     and walks.distance_to(map, register, code.route, entry.place) == distance
 }
 
-fn working_rows(
+fn working_signs(
   map: PathMap,
   register: Register,
   misleading: Map<Code, Fault>,
-) -> Map<(Route, Kind), List<Sign>> {
+) -> Map<Series, List<Sign>> {
   proved require walks.lists_misleading(map, register, misleading)
-  claim every row, signs in result {
+  claim every series, signs in result {
     every sign in signs {
-      stands_at(map, register, Code { route: row.0, kind: row.1, label: sign.label }, sign.distance)
+      stands_at(map, register, series.code(sign.label), sign.distance)
     }
   }
 
   claim every code, _ in register.entries {
     if walks.leads_there(map, register, code) {
-      result.get((code.route, code.kind)) is some(signs) and any sign in signs {
+      result.get(code.series()) is some(signs) and any sign in signs {
         sign.label == code.label and stands_at(map, register, code, sign.distance)
       }
     }
   }
 
-  var rows = Map<(Route, Kind), List<Sign>>()
+  var by_series = Map<Series, List<Sign>>()
   for code, entry in register.entries {
     if entry.status == :retired or misleading.has(code) { continue }
     distance = walks.distance_to(map, register, code.route, entry.place)
       else panic("a working sign's route passes it")
-    rows.get_or_insert((code.route, code.kind), []).push(Sign { distance, label: code.label })
+    by_series.get_or_insert(code.series(), []).push(Sign { distance, label: code.label })
   }
 
-  rows
+  by_series
 }
 
 spec fn rise_as_walked(signs: [Sign]) -> Bool {

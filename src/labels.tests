@@ -61,7 +61,7 @@ test "fitted labels are free and in order" (a: Label, b: Label, count: u8, is_la
   labels = fit(low, high, count, taken)
   expect labels.size == count and not labels.any(each_label => taken.has(each_label))
 
-  var row = [low] + labels
-  if high is some(limit) { row.push(limit) }
-  for at in 1..row.size { expect row[at - 1] < row[at] }
+  var walked = [low] + labels
+  if high is some(limit) { walked.push(limit) }
+  for at in 1..walked.size { expect walked[at - 1] < walked[at] }
 }

@@ -1,6 +1,6 @@
 // Finds a code for each door that has none, and for each new branch on the way to one.
 import ./approaches { Approaches, Way }
-import ./codes { Code, Kind, Route }
+import ./codes { Code, Kind, Route, Series }
 import ./maps { Metres, Name, PathMap }
 import ./registers { Branch, Place, Register }
 import ./rows { Row }
@@ -50,7 +50,7 @@ pub fn number(map: PathMap, register: Register, misleading: Map<Code, Fault>) ->
 fn Numbering.label_signs(
   edit self,
   wanted: Map<(Way, Kind), List<WantedSign>>,
-  rows: Map<(Route, Kind), Row>,
+  rows: Map<Series, Row>,
 ) {
   var pending = List<(Way, Kind, Numbered)>()
   for (way, kind), _ in wanted {
@@ -85,27 +85,23 @@ fn fit_row(
   numbered: Numbered,
   kind: Kind,
   signs: [WantedSign],
-  rows: Map<(Route, Kind), Row>,
+  rows: Map<Series, Row>,
 ) -> List<Outcome> {
   route = match numbered {
     :numbered(found) => found
     :held_up(obstacle) => return List.filled(signs.size, Outcome.held_up(obstacle))
   }
 
-  fit_signs(route, kind, rows.get((route, kind)) else Row {}, signs.map(sign => sign.distance))
+  series = Series { route, kind }
+  fit_signs(series, rows.get(series) else Row {}, signs.map(sign => sign.distance))
 }
 
-pub fn fit_signs(route: Route, kind: Kind, row: Row, distances: [Metres]) -> List<Outcome> {
+pub fn fit_signs(series: Series, row: Row, distances: [Metres]) -> List<Outcome> {
   row.fit(distances).map(fitting => match fitting {
-    :fitted(label) => Outcome.issued(Code { route, kind, label })
-    :blocked(disorder) => Outcome.held_up(
-      :out_of_order(earlier: Code { route, kind, label: disorder.earlier }, later: Code {
-        route,
-        kind,
-        label: disorder.later,
-      })
-    )
-    :next_to_unplaced(label) => Outcome.held_up(:next_to_unplaced(Code { route, kind, label }))
+    :fitted(label) => Outcome.issued(series.code(label))
+    :blocked(disorder) =>
+      Outcome.held_up(:out_of_order(series.code(disorder.earlier), series.code(disorder.later)))
+    :next_to_unplaced(label) => Outcome.held_up(:next_to_unplaced(series.code(label)))
   })
 }
 
@@ -126,10 +122,10 @@ fn distance_on(map: PathMap, register: Register, way: Way, place: Place) -> Metr
   distance else panic("the way was chosen to pass this place")
 }
 
-pub fn rows_of(map: PathMap, register: Register) -> Map<(Route, Kind), Row> {
-  var rows = Map<(Route, Kind), Row>()
+pub fn rows_of(map: PathMap, register: Register) -> Map<Series, Row> {
+  var rows = Map<Series, Row>()
   for code, entry in register.entries {
-    edit row = rows.get_or_insert((code.route, code.kind), Row {})
+    edit row = rows.get_or_insert(code.series(), Row {})
     row.taken.add(code.label)
     if entry.status == :retired { continue }
     if walks.distance_to(map, register, code.route, entry.place) is some(distance) {

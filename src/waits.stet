@@ -3,8 +3,8 @@
 // A sign that's kept can hold up a door, whose own sign then holds up another, so there can be as
 // many rounds as doors. Numbering the whole map for each would take hours, and little changes. Only
 // misleading signs are kept, and approaches ignore those, so every door still goes the same way.
-// Only the first new sign on that way has painted ones around it, so only its row matters.
-import ./codes { Code, Kind, Route }
+// Only the first new sign on that way has painted ones around it, so only its series matters.
+import ./codes { Code, Route, Series }
 import ./labels { Label }
 import ./maps { Metres, Name, PathMap }
 import ./numbering { Obstacle }
@@ -12,15 +12,14 @@ import ./registers { Place, Register }
 import ./rows { Row }
 import ./walks
 
-pub type Waits { sites: Map<(Route, Kind), Site> }
+pub type Waits { sites: Map<Series, Site> }
 
-// A painted row that's due to get new signs.
+// A painted series that's due to get new signs.
 type Site {
-  route: Route,
-  kind: Kind,
+  series: Series,
   row: Row,
   doors: Map<Metres, List<Code>> = Map(),  // The old codes of those that need a sign at a distance
-  standing: List<Label> = [],              // In order, so that they part the row into gaps
+  standing: List<Label> = [],              // In order, so that they part the series into gaps
   gaps: Map<Size, List<Metres>> = Map(),   // The distances of the new signs in each
 }
 
@@ -33,7 +32,7 @@ pub fn Waits.new(
   old_codes: Map<Name, Code>,
 ) -> Waits {
   rows = numbering.rows_of(map, trial)
-  var sites = Map<(Route, Kind), Site>(), first_signs = Map<Route, Size>()
+  var sites = Map<Series, Site>(), first_signs = Map<Route, Size>()
   for at, (code, place) in issued {
     // A branch is issued before the signs on it.
     first_at = first_signs.get(code.route) else at
@@ -43,12 +42,12 @@ pub fn Waits.new(
     }
 
     old_code = old_codes.get(door) else continue
-    (Code { route, kind, .. }, first_place) = issued[first_at]
-    distance = walks.distance_to(map, trial, route, first_place) else panic("a new sign is placed")
-    edit site = sites.get_or_insert_by((copy route, kind), () => Site {
-      route,
-      kind,
-      row: rows.get((route, kind)) else Row {},
+    (first_code, first_place) = issued[first_at]
+    distance = walks.distance_to(map, trial, first_code.route, first_place)
+      else panic("a new sign is placed")
+    edit site = sites.get_or_insert_by(first_code.series(), () => Site {
+      series: first_code.series(),
+      row: rows.get(first_code.series()) else Row {},
     })
 
     site.doors.get_or_insert(distance, []).push(old_code)
@@ -67,14 +66,14 @@ pub fn Waits.put_back(
   previous: Register,
   signs: [Code],
 ) -> Map<Code, Obstacle> {
-  var changed = Set<(Route, Kind)>(), unplaced = List<Code>()
+  var changed = Set<Series>(), unplaced = List<Code>()
   for code in signs {
     // Branches from an entrance are all level, so none holds up another.
     if code.route.turns.is_empty() { continue }
-    edit site = @sites.get((code.route, code.kind)) else continue
+    edit site = @sites.get(code.series()) else continue
     if walks.distance_to(map, previous, code.route, previous.entry(code).place) is some(distance) {
       site.row.standing.push((distance, code.label))
-      changed.add((code.route, code.kind))
+      changed.add(code.series())
     } else {
       site.row.unplaced.push(code.label)
       unplaced.push(code)
@@ -82,11 +81,11 @@ pub fn Waits.put_back(
   }
 
   var held = Map<Code, Obstacle>()
-  for row in changed { @site(row).refit(edit held) }
+  for series in changed { @site(series).refit(edit held) }
 
   // An unplaced sign only affects its own gap, and the lowest one there is named.
   for code in unplaced.sorted_by(sign => sign.label) {
-    edit site = @site((code.route, code.kind))
+    edit site = @site(code.series())
     for distance in site.gaps.swap_remove(site.gap_of(code.label)) else continue {
       site.hold(distance, :next_to_unplaced(code), edit held)
     }
@@ -95,15 +94,15 @@ pub fn Waits.put_back(
   held
 }
 
-fn Waits.site(self, row: (Route, Kind)) -> edit Site {
-  @sites.get(row) else panic("the row has a site")
+fn Waits.site(self, series: Series) -> edit Site {
+  @sites.get(series) else panic("the series has a site")
 }
 
 fn Site.refit(edit self, edit held: Map<Code, Obstacle>) {
   @standing = @row.standing.map(sign => sign.1).sorted()
   @gaps.clear()
   distances = @doors.keys().sorted()
-  for at, outcome in numbering.fit_signs(@route, @kind, @row, distances) {
+  for at, outcome in numbering.fit_signs(@series, @row, distances) {
     match outcome {
       :issued(code) => @gaps.get_or_insert(@gap_of(code.label), []).push(distances[at])
       :held_up(obstacle) => @hold(distances[at], obstacle, edit held)

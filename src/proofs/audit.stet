@@ -24,12 +24,12 @@ spec fn has_only_placed_signs(
   map: PathMap,
   previous: Register,
   now: Register,
-  rows: Map<(Route, Kind), List<Sign>>,
+  placed: Map<Series, List<Sign>>,
 ) -> Bool {
-  every row, signs in rows {
+  every series, signs in placed {
     every sign in signs {
       sign.is_new or any code, _ in now.entries {
-        (code.route, code.kind) == row
+        code.series() == series
           and code.label == sign.label
           and is_painted_and_placed(map, previous, now, code)
       }
@@ -42,11 +42,11 @@ spec fn new_codes_are_parted(map: PathMap, previous: Register, now: Register) ->
     every back, _ in now.entries {
       if not previous.entries.has(code)
           and walks.is_placed(map, now, code)
-          and share_a_row(code, back)
+          and share_a_series(code, back)
           and now.is_active(back)
           and not walks.is_placed(map, now, back) {
         any middle, _ in now.entries {
-          share_a_row(middle, back)
+          share_a_series(middle, back)
             and is_painted_and_placed(map, previous, now, middle)
             and parts(middle.label, code.label, back.label)
         }
