@@ -9,7 +9,7 @@ import ./numbering { Obstacle }
 import ./registers { Register }
 import ./walks { Fault }
 
-type Sign { label: Label, distance: Metres, is_new: Bool }
+type AuditedSign { label: Label, distance: Metres, is_new: Bool }
 
 pub spec fn new_codes_lead_there(map: PathMap, previous: Register, now: Register) -> Bool {
   every code, _ in now.entries {
@@ -95,13 +95,13 @@ pub fn new_codes_are_in_order(map: PathMap, previous: Register, now: Register) -
   claim if result { new_codes_sort_as_walked(map, previous, now) }
   claim if result { new_codes_sort_with_returning_signs(map, previous, now) }
 
-  var placed = Map<Series, List<Sign>>(), unplaced = Map<Series, List<Label>>()
+  var placed = Map<Series, List<AuditedSign>>(), unplaced = Map<Series, List<Label>>()
   for code, entry in now.entries {
     invariant every done, found in now.entries {
       if not _rest.has(done)
           and found.status == :active
           and walks.distance_to(map, now, done.route, found.place) is some(distance) {
-        placed.get(done.series()) is some(signs) and signs.has(Sign {
+        placed.get(done.series()) is some(signs) and signs.has(AuditedSign {
           label: done.label,
           distance,
           is_new: not previous.entries.has(done),
@@ -126,7 +126,7 @@ pub fn new_codes_are_in_order(map: PathMap, previous: Register, now: Register) -
       continue
     }
 
-    sign = Sign { label: code.label, distance, is_new: not previous.entries.has(code) }
+    sign = AuditedSign { label: code.label, distance, is_new: not previous.entries.has(code) }
     placed.get_or_insert(code.series(), []).push(sign)
   }
 
@@ -151,7 +151,7 @@ pub fn new_codes_are_in_order(map: PathMap, previous: Register, now: Register) -
 }
 
 // A painted sign sorts between each new one and each unplaced one, and so settles their order.
-fn are_parted(signs: [Sign], unplaced: [Label]) -> Bool {
+fn are_parted(signs: [AuditedSign], unplaced: [Label]) -> Bool {
   claim if result { parts_all(signs, unplaced) }
 
   painted = signs.filter(sign => not sign.is_new).map(sign => sign.label).sorted()
@@ -196,7 +196,7 @@ fn gap_of(painted: [Label], label: Label) -> Size {
   painted.partition_point(other => other < label)
 }
 
-fn is_in_order(signs: [Sign]) -> Bool {
+fn is_in_order(signs: [AuditedSign]) -> Bool {
   claim if result {
     every a in signs {
       every b in signs {

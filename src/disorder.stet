@@ -1,14 +1,9 @@
 // Finds the signs that still work, but that a walker meets out of the order of their codes.
 import ./codes { Code, Series }
-import ./labels { Label }
+import ./lineups { Sign }
 import ./maps { Metres, PathMap }
 import ./registers { Register }
 import ./walks { Fault }
-
-// Signs that are level sort by their labels.
-type Sign { distance: Metres, label: Label }
-
-Sign is Ordered
 
 // Both signs work, and a walker passes the first on the way to the second, whose code is lower.
 spec fn are_out_of_order(map: PathMap, register: Register, passed: Code, code: Code) -> Bool {

@@ -3,13 +3,13 @@ import ./approaches { Approaches, Way }
 import ./codes { Code, Kind, Route, Series }
 import ./maps { Metres, Name, PathMap }
 import ./registers { Branch, Place, Register }
-import ./rows { Row }
+import ./lineups { Lineup, Sign }
 import ./walks { Fault }
 
 // Why a door has to wait for its code.
 pub type Obstacle =
   | no_open_route
-  | out_of_order(earlier: Code, later: Code)
+  | between_reversed(earlier: Code, later: Code)
   | next_to_unplaced(Code)
 
 // In `issued`, a branch comes before the signs on it.
@@ -42,7 +42,7 @@ pub fn number(map: PathMap, register: Register, misleading: Map<Code, Fault>) ->
     }
   }
 
-  numbering.label_signs(wanted, rows_of(map, register))
+  numbering.label_signs(wanted, lineups_of(map, register))
   numbering
 }
 
@@ -50,7 +50,7 @@ pub fn number(map: PathMap, register: Register, misleading: Map<Code, Fault>) ->
 fn Numbering.label_signs(
   edit self,
   wanted: Map<(Way, Kind), List<WantedSign>>,
-  rows: Map<Series, Row>,
+  lineups: Map<Series, Lineup>,
 ) {
   var pending = List<(Way, Kind, Numbered)>()
   for (way, kind), _ in wanted {
@@ -59,7 +59,7 @@ fn Numbering.label_signs(
 
   while pending.pop() is some((way, kind, numbered)) {
     signs = (wanted.get((way, kind)) else continue).sorted_by(sign => sign.walking_order())
-    for at, outcome in fit_row(numbered, kind, signs, rows) {
+    for at, outcome in fit_lineup(numbered, kind, signs, lineups) {
       place = signs[at].place
       if outcome is :issued(code) { @issued.push((code, place)) }
       match place {
@@ -81,11 +81,11 @@ fn Outcome.onward(self) -> Numbered {
   }
 }
 
-fn fit_row(
+fn fit_lineup(
   numbered: Numbered,
   kind: Kind,
   signs: [WantedSign],
-  rows: Map<Series, Row>,
+  lineups: Map<Series, Lineup>,
 ) -> List<Outcome> {
   route = match numbered {
     :numbered(found) => found
@@ -93,14 +93,14 @@ fn fit_row(
   }
 
   series = Series { route, kind }
-  fit_signs(series, rows.get(series) else Row {}, signs.map(sign => sign.distance))
+  fit_signs(series, lineups.get(series) else Lineup {}, signs.map(sign => sign.distance))
 }
 
-pub fn fit_signs(series: Series, row: Row, distances: [Metres]) -> List<Outcome> {
-  row.fit(distances).map(fitting => match fitting {
+pub fn fit_signs(series: Series, lineup: Lineup, distances: [Metres]) -> List<Outcome> {
+  lineup.fit(distances).map(fitting => match fitting {
     :fitted(label) => Outcome.issued(series.code(label))
-    :blocked(disorder) =>
-      Outcome.held_up(:out_of_order(series.code(disorder.earlier), series.code(disorder.later)))
+    :between_reversed(earlier, later) =>
+      Outcome.held_up(:between_reversed(series.code(earlier), series.code(later)))
     :next_to_unplaced(label) => Outcome.held_up(:next_to_unplaced(series.code(label)))
   })
 }
@@ -122,20 +122,20 @@ fn distance_on(map: PathMap, register: Register, way: Way, place: Place) -> Metr
   distance else panic("the way was chosen to pass this place")
 }
 
-pub fn rows_of(map: PathMap, register: Register) -> Map<Series, Row> {
-  var rows = Map<Series, Row>()
+pub fn lineups_of(map: PathMap, register: Register) -> Map<Series, Lineup> {
+  var lineups = Map<Series, Lineup>()
   for code, entry in register.entries {
-    edit row = rows.get_or_insert(code.series(), Row {})
-    row.taken.add(code.label)
+    edit lineup = lineups.get_or_insert(code.series(), Lineup {})
+    lineup.taken.add(code.label)
     if entry.status == :retired { continue }
     if walks.distance_to(map, register, code.route, entry.place) is some(distance) {
-      row.standing.push((distance, code.label))
+      lineup.standing.push(Sign { distance, label: code.label })
     } else if not code.route.turns.is_empty() {
       // Branches from an entrance are all level, so one that comes back there can't be out of
       // order.
-      row.unplaced.push(code.label)
+      lineup.unplaced.push(code.label)
     }
   }
 
-  rows
+  lineups
 }

@@ -63,7 +63,7 @@ test "a door waits if the painted doors around it are out of order" {
   put_door(edit map, "Amina", "Market Lane", 30)
   put_door(edit map, "Gathoni", "Market Lane", 25)
   expect numbered(map).summary() == ""
-  expect numbered(map).waiting.get("Gathoni") == :out_of_order(code("KB-1/2"), code("KB-1/1"))
+  expect numbered(map).waiting.get("Gathoni") == :between_reversed(code("KB-1/2"), code("KB-1/1"))
 }
 
 test "a door that's level with a painted one goes before it, if it can't go after" {
@@ -100,5 +100,5 @@ test "a door waits if the painted branches around its own are out of order" {
   swapped = Register.read(register_text.replace("KB-1-1", "KB-1-3"))
   expect numbered(map, swapped).summary() == ""
   expect numbered(map, swapped).waiting.get("Gathoni")
-    == :out_of_order(code("KB-1-3"), code("KB-1-2"))
+    == :between_reversed(code("KB-1-3"), code("KB-1-2"))
 }

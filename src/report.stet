@@ -127,7 +127,7 @@ fn describe_hold(hold: Hold) -> Text {
 fn describe_obstacle(obstacle: Obstacle) -> Text {
   match obstacle {
     :no_open_route => "no open route leads there"
-    :out_of_order(earlier, later) =>
+    :between_reversed(earlier, later) =>
       "its sign would fall between {earlier} and {later}, which are out of order"
     :next_to_unplaced(code) =>
       "its sign would fall next to {code}, which the map no longer has on that branch"

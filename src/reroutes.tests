@@ -90,7 +90,7 @@ test "a closed branch that's kept can be out of order with a working one" {
   put_door(edit map, "Amina", "Well Way", 3)
   expect rerouted(map, "KB").kept == holds([
     ("KB-1-2/1", :would_wait(:no_open_route)),
-    ("KB-1/1", :would_wait(:out_of_order(code("KB-1-2"), code("KB-1-1")))),
+    ("KB-1/1", :would_wait(:between_reversed(code("KB-1-2"), code("KB-1-1")))),
   ])
 }
 

@@ -9,7 +9,7 @@ import ./labels { Label }
 import ./maps { Metres, Name, PathMap }
 import ./numbering { Obstacle }
 import ./registers { Place, Register }
-import ./rows { Row }
+import ./lineups { Lineup, Sign }
 import ./walks
 
 pub type Waits { sites: Map<Series, Site> }
@@ -17,7 +17,7 @@ pub type Waits { sites: Map<Series, Site> }
 // A painted series that's due to get new signs.
 type Site {
   series: Series,
-  row: Row,
+  lineup: Lineup,
   doors: Map<Metres, List<Code>> = Map(),  // The old codes of those that need a sign at a distance
   standing: List<Label> = [],              // In order, so that they part the series into gaps
   gaps: Map<Size, List<Metres>> = Map(),   // The distances of the new signs in each
@@ -31,7 +31,7 @@ pub fn Waits.new(
   issued: [(Code, Place)],
   old_codes: Map<Name, Code>,
 ) -> Waits {
-  rows = numbering.rows_of(map, trial)
+  lineups = numbering.lineups_of(map, trial)
   var sites = Map<Series, Site>(), first_signs = Map<Route, Size>()
   for at, (code, place) in issued {
     // A branch is issued before the signs on it.
@@ -47,7 +47,7 @@ pub fn Waits.new(
       else panic("a new sign is placed")
     edit site = sites.get_or_insert_by(first_code.series(), () => Site {
       series: first_code.series(),
-      row: rows.get(first_code.series()) else Row {},
+      lineup: lineups.get(first_code.series()) else Lineup {},
     })
 
     site.doors.get_or_insert(distance, []).push(old_code)
@@ -72,10 +72,10 @@ pub fn Waits.put_back(
     if code.route.turns.is_empty() { continue }
     edit site = @sites.get(code.series()) else continue
     if walks.distance_to(map, previous, code.route, previous.entry(code).place) is some(distance) {
-      site.row.standing.push((distance, code.label))
+      site.lineup.standing.push(Sign { distance, label: code.label })
       changed.add(code.series())
     } else {
-      site.row.unplaced.push(code.label)
+      site.lineup.unplaced.push(code.label)
       unplaced.push(code)
     }
   }
@@ -99,10 +99,10 @@ fn Waits.site(self, series: Series) -> edit Site {
 }
 
 fn Site.refit(edit self, edit held: Map<Code, Obstacle>) {
-  @standing = @row.standing.map(sign => sign.1).sorted()
+  @standing = @lineup.standing.map(sign => sign.label).sorted()
   @gaps.clear()
   distances = @doors.keys().sorted()
-  for at, outcome in numbering.fit_signs(@series, @row, distances) {
+  for at, outcome in numbering.fit_signs(@series, @lineup, distances) {
     match outcome {
       :issued(code) => @gaps.get_or_insert(@gap_of(code.label), []).push(distances[at])
       :held_up(obstacle) => @hold(distances[at], obstacle, edit held)

@@ -120,7 +120,7 @@ fn check_doors(map: PathMap, previous: Register, revision: Revision) {
     if had_codes.has(name) { expect coded.has(name) }
     match revision.waiting.get(name) else continue {
       :no_open_route => expect not reached.has(door.path)
-      :out_of_order(earlier, later) =>
+      :between_reversed(earlier, later) =>
         expect is_before(map, revision.register, earlier, later) and later.label < earlier.label
       :next_to_unplaced(code) =>
         expect revision.register.is_active(code) and last_stretch(map, previous, code) is none
@@ -158,7 +158,7 @@ fn check_approaches(map: PathMap, previous: Register, revision: Revision) {
     }
 
     place = if unsigned is some(branch) { Place.branch(branch) } else { Place.door(name) }
-    expect revision.waiting.get(name) is some(:out_of_order(earlier, later))
+    expect revision.waiting.get(name) is some(:between_reversed(earlier, later))
       and (earlier.route, earlier.kind) == (route, place.kind())
       and model.stretch(map, now, route, place) is some(distance)
       and last_stretch(map, now, earlier) is some(near)

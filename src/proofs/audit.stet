@@ -3,7 +3,7 @@ part of audit
 
 spec fn parts(middle: Label, a: Label, b: Label) -> Bool { (middle < a) != (middle < b) }
 
-spec fn parts_all(signs: [Sign], unplaced: [Label]) -> Bool {
+spec fn parts_all(signs: [AuditedSign], unplaced: [Label]) -> Bool {
   every sign in signs {
     every label in unplaced {
       not sign.is_new
@@ -24,7 +24,7 @@ spec fn has_only_placed_signs(
   map: PathMap,
   previous: Register,
   now: Register,
-  placed: Map<Series, List<Sign>>,
+  placed: Map<Series, List<AuditedSign>>,
 ) -> Bool {
   every series, signs in placed {
     every sign in signs {

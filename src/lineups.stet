@@ -1,51 +1,64 @@
-// A row is the signs of one kind along one route: its doors, or the branches that leave it.
-part proofs/rows
+// A lineup is what has been painted in one series of codes. This fits new signs into it.
+part proofs/lineups
 
 import ./labels { Label }
 import ./maps { Metres }
 
-pub data Row {
-  standing: List<(Metres, Label)> = [],  // Active signs that the route passes, and how far along
-  unplaced: List<Label> = [],            // Active signs that the map no longer has on the route
-  taken: Set<Label> = Set(),             // Every label that was ever issued here
+// A sign, and how far along its branch it stands. Those that are level sort by their labels.
+pub data Sign { distance: Metres, label: Label }
+
+pub Sign is Ordered
+
+pub data Lineup {
+  standing: List<Sign> = [],   // Active signs that the route passes
+  unplaced: List<Label> = [],  // Active signs that the map no longer has on the route
+  taken: Set<Label> = Set(),   // Every label that was ever issued here
 }
 
-// `earlier` stands before `later` but has the higher label, so nothing sorts between them.
-pub data Disorder { earlier: Label, later: Label }
-
-pub type Fitting = fitted(Label) | blocked(Disorder) | next_to_unplaced(Label)
+// Two signs are reversed if `earlier` stands before `later` but has the higher label, so nothing
+// sorts between them.
+pub type Fitting =
+  | fitted(Label)
+  | between_reversed(earlier: Label, later: Label)
+  | next_to_unplaced(Label)
 
 // A new sign goes after those that the walker has passed. It goes after one that's level with it
 // too, unless that would put it out of order with one further on.
-spec fn goes_after(standing: [(Metres, Label)], distance: Metres, sign: (Metres, Label)) -> Bool {
-  sign.0 < distance or (sign.0 == distance and not has_lower_beyond(standing, sign))
+spec fn goes_after(standing: [Sign], distance: Metres, sign: Sign) -> Bool {
+  sign.distance < distance or (sign.distance == distance and not has_lower_beyond(standing, sign))
 }
 
-spec fn has_lower_beyond(standing: [(Metres, Label)], sign: (Metres, Label)) -> Bool {
-  any other in standing { other.0 > sign.0 and other.1 < sign.1 }
+spec fn has_lower_beyond(standing: [Sign], sign: Sign) -> Bool {
+  any other in standing { other.distance > sign.distance and other.label < sign.label }
 }
 
 // The label is above those of the signs that a new one goes after, and below the rest.
-spec fn is_in_gap(row: Row, distance: Metres, label: Label) -> Bool {
-  label > labels.floor and every sign in row.standing {
-    if goes_after(row.standing, distance, sign) { sign.1 < label } else { label < sign.1 }
+spec fn is_in_gap(lineup: Lineup, distance: Metres, label: Label) -> Bool {
+  label > labels.floor and every sign in lineup.standing {
+    if goes_after(lineup.standing, distance, sign) {
+      sign.label < label
+    } else {
+      label < sign.label
+    }
   }
 }
 
 // A label has to be free and in its gap. If unplaced signs are in that gap, the new one could stand
 // on either side of them, so it waits for the lowest. Otherwise it's only blocked by a sign short
 // of it and one beyond it, which leave no label in walking order.
-spec fn suits(row: Row, distance: Metres, fitting: Fitting) -> Bool {
+spec fn suits(lineup: Lineup, distance: Metres, fitting: Fitting) -> Bool {
   match fitting {
-    :fitted(label) => is_in_gap(row, distance, label)
-      and not row.taken.has(label)
-      and every other in row.unplaced { not is_in_gap(row, distance, other) }
-    :next_to_unplaced(label) => is_in_gap(row, distance, label)
-      and row.unplaced.has(label)
-      and every other in row.unplaced { label <= other or not is_in_gap(row, distance, other) }
-    :blocked(disorder) => disorder.later < disorder.earlier
-      and (any sign in row.standing { sign.0 < distance and sign.1 == disorder.earlier })
-      and (any sign in row.standing { sign.0 > distance and sign.1 == disorder.later })
+    :fitted(label) => is_in_gap(lineup, distance, label)
+      and not lineup.taken.has(label)
+      and every other in lineup.unplaced { not is_in_gap(lineup, distance, other) }
+    :next_to_unplaced(label) => is_in_gap(lineup, distance, label)
+      and lineup.unplaced.has(label)
+      and every other in lineup.unplaced {
+        label <= other or not is_in_gap(lineup, distance, other)
+      }
+    :between_reversed(earlier, later) => later < earlier
+      and (any sign in lineup.standing { sign.distance < distance and sign.label == earlier })
+      and (any sign in lineup.standing { sign.distance > distance and sign.label == later })
   }
 }
 
@@ -60,7 +73,7 @@ spec fn are_rising(fittings: [Fitting]) -> Bool {
 }
 
 // Returns a fitting for each new sign.
-pub fn Row.fit(self, distances: [Metres]) -> List<Fitting> {
+pub fn Lineup.fit(self, distances: [Metres]) -> List<Fitting> {
   require distances.is_sorted()
   claim result.size == distances.size
   claim every at, fitting in result { suits(self, distances[at], fitting) }
@@ -108,22 +121,23 @@ pub fn Row.fit(self, distances: [Metres]) -> List<Fitting> {
 
 // Returns the distance from which new signs go after each standing one. That's where it stands, or
 // just beyond if a lower label follows it.
-fn passing_points(signs: [(Metres, Label)], highs: [Label?]) -> List<Metres> {
+fn passing_points(signs: [Sign], highs: [Label?]) -> List<Metres> {
   proved require are_sorted(signs), highs.size == signs.size + 1
   proved require every gap, high in highs { is_lowest_after(signs, gap, high) }
   claim result.is_sorted() and are_passing_points(signs, result)
 
   var points = List<Metres>()
-  for at, (distance, label) in signs {
+  for at, Sign { distance, label } in signs {
     invariant points.size == at and every i, point in points {
-      point == signs[i].0 + if has_lower_beyond(signs, signs[i]) { Metres.units(1) } else { 0 }
+      point
+        == signs[i].distance + if has_lower_beyond(signs, signs[i]) { Metres.units(1) } else { 0 }
     }
 
-    is_out_of_order = highs[at + 1] is some(lowest) and lowest < label
+    is_reversed = highs[at + 1] is some(lowest) and lowest < label
 
     // Level signs are sorted by label, so a lower one that follows must stand further on.
-    prove is_out_of_order == has_lower_beyond(signs, signs[at])
-    points.push(if is_out_of_order { distance + Metres.units(1) } else { distance })
+    prove is_reversed == has_lower_beyond(signs, signs[at])
+    points.push(if is_reversed { distance + Metres.units(1) } else { distance })
   }
 
   points
@@ -158,7 +172,7 @@ fn fit_gap(
   claim every fitting in result { is_within(low, high, taken, unplaced, fitting) }
 
   if high is some(later) and later < low {
-    return List.filled(count, Fitting.blocked(Disorder { earlier: low, later }))
+    return List.filled(count, Fitting.between_reversed(earlier: low, later))
   }
 
   next_unplaced = unplaced.get(unplaced.partition_point(label => label <= low))
@@ -170,22 +184,22 @@ fn fit_gap(
 }
 
 // Returns the highest label before each gap.
-fn highest_before(signs: [(Metres, Label)]) -> List<Label> {
+fn highest_before(signs: [Sign]) -> List<Label> {
   claim result.size == signs.size + 1
   claim every gap, low in result { is_highest_before(signs, gap, low) }
 
   var highest: List<Label> = [labels.floor]
-  for at, (_, label) in signs { highest.push(max(highest[at], label)) }
+  for at, sign in signs { highest.push(max(highest[at], sign.label)) }
   highest
 }
 
 // Returns the lowest label after each gap, which is none for the last.
-fn lowest_after(signs: [(Metres, Label)]) -> List<Label?> {
+fn lowest_after(signs: [Sign]) -> List<Label?> {
   claim result.size == signs.size + 1
   claim every gap, high in result { is_lowest_after(signs, gap, high) }
 
   var lowest = List<Label?>.filled(signs.size + 1, none)
-  for at, (_, label) in reverse signs {
+  for at, Sign { label, .. } in reverse signs {
     lowest[at] = if labels.is_below(label, lowest[at + 1]) { label } else { lowest[at + 1] }
   }
 

@@ -6,18 +6,18 @@ fn fitted(
   retired: Str = "",
   unplaced: Str = "",
 ) -> Text {
-  var row = Row { unplaced: unplaced.words().map(label) }
+  var lineup = Lineup { unplaced: unplaced.words().map(label) }
   for (distance, text) in standing {
-    row.standing.push((distance, label(text)))
-    row.taken.add(label(text))
+    lineup.standing.push(Sign { distance, label: label(text) })
+    lineup.taken.add(label(text))
   }
 
-  row.taken.extend(retired.words().map(label))
-  row.taken.extend(unplaced.words().map(label))
-  row.fit(distances)
+  lineup.taken.extend(retired.words().map(label))
+  lineup.taken.extend(unplaced.words().map(label))
+  lineup.fit(distances)
     .map(fitting => match fitting {
       :fitted(found) => "{found}"
-      :blocked(disorder) => "{disorder.earlier}>{disorder.later}"
+      :between_reversed(earlier, later) => "{earlier}>{later}"
       :next_to_unplaced(found) => "{found}?"
     })
     .join(" ")
