@@ -1,6 +1,6 @@
 // Finds a code for each door that has none, and for each new branch on the way to one.
 import ./approaches { Approaches, Way }
-import ./codes { Code, Kind, Route, Series }
+import ./codes { Code, Kind, Series }
 import ./maps { Metres, Name, PathMap }
 import ./registers { Branch, Place, Register }
 import ./lineups { Lineup, Sign }
@@ -16,7 +16,9 @@ pub type Obstacle =
 pub data Numbering { issued: List<(Code, Place)> = [], waiting: Map<Name, Obstacle> = Map() }
 
 type WantedSign { distance: Metres, place: Place }
-type Numbered = numbered(Route) | held_up(Obstacle)
+
+// What becomes of a sign that's wanted.
+pub type Outcome = issued(Code) | held_up(Obstacle)
 
 pub fn number(map: PathMap, register: Register, misleading: Map<Code, Fault>) -> Numbering {
   chosen = approaches.choose(map, register, misleading)
@@ -52,48 +54,48 @@ fn Numbering.label_signs(
   wanted: Map<(Way, Kind), List<WantedSign>>,
   lineups: Map<Series, Lineup>,
 ) {
-  var pending = List<(Way, Kind, Numbered)>()
+  var pending = List<(Way, Series)>()
   for (way, kind), _ in wanted {
-    if way is :signed(route) { pending.push((way, kind, :numbered(route))) }
+    if way is :signed(route) { pending.push((way, Series { route, kind })) }
   }
 
-  while pending.pop() is some((way, kind, numbered)) {
-    signs = (wanted.get((way, kind)) else continue).sorted_by(sign => sign.walking_order())
-    for at, outcome in fit_lineup(numbered, kind, signs, lineups) {
+  while pending.pop() is some((way, series)) {
+    signs = (wanted.get((way, series.kind)) else continue).sorted_by(sign => sign.walking_order())
+    distances = signs.map(sign => sign.distance)
+    for at, outcome in fit_signs(series, lineups.get(series) else Lineup {}, distances) {
       place = signs[at].place
-      if outcome is :issued(code) { @issued.push((code, place)) }
-      match place {
-        :door(door) => if outcome is :held_up(obstacle) { @waiting[door] = obstacle }
-        :branch(branch) => for next_kind in Kind.all {
-          pending.push((:unsigned(branch), next_kind, outcome.onward()))
+      match outcome {
+        :held_up(obstacle) => @hold_up(place, obstacle, wanted)
+        :issued(code) => {
+          @issued.push((code, place))
+          :branch(branch) = place else continue
+          for kind in Kind.all {
+            pending.push((:unsigned(branch), Series { route: code.onward(), kind }))
+          }
         }
       }
     }
   }
 }
 
-pub type Outcome = issued(Code) | held_up(Obstacle)
-
-fn Outcome.onward(self) -> Numbered {
-  match self {
-    :issued(code) => :numbered(code.onward())
-    :held_up(obstacle) => :held_up(obstacle)
+// Every door at this place or beyond it waits, for the same reason.
+fn Numbering.hold_up(
+  edit self,
+  place: Place,
+  obstacle: Obstacle,
+  wanted: Map<(Way, Kind), List<WantedSign>>,
+) {
+  var pending: List<Place> = [place]
+  while pending.pop() is some(next) {
+    match next {
+      :door(door) => @waiting[door] = obstacle
+      :branch(branch) => for kind in Kind.all {
+        for sign in wanted.get((Way.unsigned(branch), kind)) else continue {
+          pending.push(sign.place)
+        }
+      }
+    }
   }
-}
-
-fn fit_lineup(
-  numbered: Numbered,
-  kind: Kind,
-  signs: [WantedSign],
-  lineups: Map<Series, Lineup>,
-) -> List<Outcome> {
-  route = match numbered {
-    :numbered(found) => found
-    :held_up(obstacle) => return List.filled(signs.size, Outcome.held_up(obstacle))
-  }
-
-  series = Series { route, kind }
-  fit_signs(series, lineups.get(series) else Lineup {}, signs.map(sign => sign.distance))
 }
 
 pub fn fit_signs(series: Series, lineup: Lineup, distances: [Metres]) -> List<Outcome> {
