@@ -119,9 +119,7 @@ pub fn new_codes_are_in_order(map: PathMap, previous: Register, now: Register) -
 
     if entry.status == :retired { continue }
     distance = walks.distance_to(map, now, code.route, entry.place) else {
-      if not code.route.turns.is_empty() {
-        unplaced.get_or_insert(code.series(), []).push(code.label)
-      }
+      if not leaves_an_entrance(code) { unplaced.get_or_insert(code.series(), []).push(code.label) }
 
       continue
     }
@@ -139,7 +137,7 @@ pub fn new_codes_are_in_order(map: PathMap, previous: Register, now: Register) -
   prove every code, _ in now.entries {
     if not previous.entries.has(code)
         and walks.is_placed(map, now, code)
-        and not code.route.turns.is_empty() {
+        and not leaves_an_entrance(code) {
       placed.get(code.series()) is some(signs)
         and any sign in signs { sign.is_new and sign.label == code.label }
     }
@@ -149,6 +147,11 @@ pub fn new_codes_are_in_order(map: PathMap, previous: Register, now: Register) -
   proof parted_signs_return_in_order(map, previous, now)
   true
 }
+
+// Such a branch can only come back at the entrance, level with the others there, so it can't be out
+// of order with a new one. The audit doesn't ask `Series.is_all_level`, which is part of what it
+// checks.
+fn leaves_an_entrance(code: Code) -> Bool { code.route.turns.is_empty() }
 
 // A painted sign sorts between each new one and each unplaced one, and so settles their order.
 fn are_parted(signs: [AuditedSign], unplaced: [Label]) -> Bool {

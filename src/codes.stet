@@ -26,6 +26,10 @@ pub fn Code.series(self) -> Series { Series { route: @route, kind: @kind } }
 
 pub fn Series.code(self, label: Label) -> Code { Code { route: @route, kind: @kind, label } }
 
+// Branches that leave straight from an entrance all stand at its junction. They have no walking
+// order, so none of them holds up another, even while the map has it elsewhere.
+pub fn Series.is_all_level(self) -> Bool { @route.turns.is_empty() }
+
 // Returns the code of the last branch that's taken, or none at the entrance.
 pub fn Route.last_branch(self) -> Code? {
   // The claims about walks all rely on this function, so it has claims of its own.

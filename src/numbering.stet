@@ -127,14 +127,13 @@ fn distance_on(map: PathMap, register: Register, way: Way, place: Place) -> Metr
 pub fn lineups_of(map: PathMap, register: Register) -> Map<Series, Lineup> {
   var lineups = Map<Series, Lineup>()
   for code, entry in register.entries {
-    edit lineup = lineups.get_or_insert(code.series(), Lineup {})
+    series = code.series()
+    edit lineup = lineups.get_or_insert(series, Lineup {})
     lineup.taken.add(code.label)
     if entry.status == :retired { continue }
     if walks.distance_to(map, register, code.route, entry.place) is some(distance) {
       lineup.standing.push(Sign { distance, label: code.label })
-    } else if not code.route.turns.is_empty() {
-      // Branches from an entrance are all level, so one that comes back there can't be out of
-      // order.
+    } else if not series.is_all_level() {
       lineup.unplaced.push(code.label)
     }
   }

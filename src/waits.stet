@@ -68,12 +68,12 @@ pub fn Waits.put_back(
 ) -> Map<Code, Obstacle> {
   var changed = Set<Series>(), unplaced = List<Code>()
   for code in signs {
-    // Branches from an entrance are all level, so none holds up another.
-    if code.route.turns.is_empty() { continue }
-    edit site = @sites.get(code.series()) else continue
+    series = code.series()
+    if series.is_all_level() { continue }
+    edit site = @sites.get(series) else continue
     if walks.distance_to(map, previous, code.route, previous.entry(code).place) is some(distance) {
       site.lineup.standing.push(Sign { distance, label: code.label })
-      changed.add(code.series())
+      changed.add(series)
     } else {
       site.lineup.unplaced.push(code.label)
       unplaced.push(code)
