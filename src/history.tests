@@ -9,6 +9,7 @@ import ./renames { BadRename }
 import ./report
 import ./revisions
 import ./samples { close, door_codes }
+import ./updates { Request, Updated }
 import ./history/by_hand { renamed_by_hand }
 import ./history/checks {
   checked_rerouting, checked_revision, checked_revision_or_plain, codes_where, listed,
@@ -120,7 +121,10 @@ test "renames give what a mapper would type by hand, and old addresses follow th
     }
 
     if not given.is_empty() {
-      text = report.of(expected, revision, old_names: renamed.old_names)
+      text = report.of(
+        Request { renames: given },
+        Updated { previous: expected, revision, old_names: renamed.old_names },
+      )
       expect listed(text, "Doors renamed") == codes_where(
         register,
         code => register.is_active(code) and register.entry(code) != expected.entry(code),

@@ -6,11 +6,12 @@ import ./codes { Code }
 import ./legacy { CheckedRegister, Legacy, NoDirections }
 import ./maps { PathMap }
 import ./registers { Register }
-import ./renames { Rename, Renamed }
+import ./renames { BadRename, Rename }
 import ./report
 import ./reroutes
 import ./revisions { Refusal }
 import ./scopes { Scope, UnknownScope }
+import ./updates { Request }
 
 // Gives new doors codes that describe the walk there, and keeps the codes that are painted.
 type Command =
@@ -38,6 +39,10 @@ Update is cli.Cli {
   approve as "--approve CODE",
   reroute as "--reroute CODE",
   rename as "--rename CODE=NAME"
+}
+
+fn Update.request(self) -> Request {
+  Request { approved: @approve, rerouted: Set.of(@reroute), renames: @rename }
 }
 
 table Cause  | exit_code: u8 {
@@ -68,12 +73,12 @@ claim before save(_, checked) {
 }
 
 // A report, even a preview's, is of a revision that has passed every check.
-claim before report.of(previous, reported, _, _) {
+claim before report.of(_, reported) {
   last revisions.revise(_, was, _) returned revision
     and last legacy.check(_, given) returned _
-    and identical(was, previous)
+    and identical(was, reported.previous)
     and identical(given, revision)
-    and identical(reported, revision)
+    and identical(reported.revision, revision)
 }
 
 spec fn is_preview(command: Command) -> Bool {
@@ -170,7 +175,7 @@ fn run(command: Command) {
   // its heading.
   claim before io.write_stdout(text) {
     command is :directions(_, _, _)
-      or last report.of(_, _, _, _) returned lines
+      or last report.of(_, _) returned lines
         and if is_preview(command) {
           text == (preview_heading + lines).bytes
         } else {
@@ -185,15 +190,9 @@ fn run(command: Command) {
 
   match command {
     :start(map, options) =>
-      save_and_report(options.out.path(), draft(map.path(), Register.empty(), [], Set(), []))
+      save_and_report(options.out.path(), draft(map.path(), Register.empty(), Request {}))
     :update(map, previous, options) => {
-      next = draft(
-        map.path(),
-        parse_register(read(previous.path())),
-        options.approve,
-        Set.of(options.reroute),
-        options.rename,
-      )
+      next = draft(map.path(), parse_register(read(previous.path())), options.request())
       if options.out is some(out) { save_and_report(out.path(), next) } else { print_preview(next) }
     }
     :directions(map, register, code) => print_directions(map.path(), register.path(), code)
@@ -229,40 +228,34 @@ fn print_directions(map_file: Path, register_file: Path, code: Code) {
   }
 }
 
-fn draft(
-  map_file: Path,
-  take previous: Register,
-  approved: [Code],
-  rerouted: Set<Scope>,
-  renaming: [Rename],
-) -> Draft {
+fn draft(map_file: Path, take previous: Register, request: Request) -> Draft {
   claim if succeeds {
     any io.read_text(file, _) returned text {
       file == map_file
         and PathMap.read(text) returns map
-        and renames.apply(map, previous, renaming) returns renamed
+        and renames.apply(map, previous, request.renames) returns renamed
         and reroutes.honors(
           Register.read(result.register.csv),
           map,
           renamed.register,
-          approved,
-          rerouted,
+          request.approved,
+          request.rerouted,
         )
     }
   }
 
-  claim if succeeds and rerouted.is_empty() {
+  claim if succeeds and request.rerouted.is_empty() {
     any io.read_text(file, _) returned text {
       file == map_file
         and PathMap.read(text) returns map
-        and renames.apply(map, previous, renaming) returns renamed
-        and revisions.honors(Register.read(result.register.csv), renamed.register, approved)
+        and renames.apply(map, previous, request.renames) returns renamed
+        and revisions.honors(Register.read(result.register.csv), renamed.register, request.approved)
     }
   }
 
   claim if succeeds {
-    renames.honors(Register.read(result.register.csv), previous, renaming)
-      and renames.keeps_old_addresses(Register.read(result.register.csv), previous, renaming)
+    renames.honors(Register.read(result.register.csv), previous, request.renames)
+      and renames.keeps_old_addresses(Register.read(result.register.csv), previous, request.renames)
       and renames.keeps_doors_apart(Register.read(result.register.csv), previous)
   }
 
@@ -270,28 +263,28 @@ fn draft(
     any io.read_text(file, _) returned text {
       file == map_file
         and PathMap.read(text) returns map
-        and renames.keeps_painted_codes(Register.read(result.register.csv), map, previous, renaming)
+        and renames.keeps_painted_codes(
+          Register.read(result.register.csv),
+          map,
+          previous,
+          request.renames,
+        )
     }
   }
 
   map_text = read(map_file)
   map = parse_map(map_text)
-  Renamed { register, old_names } = renames.apply(map, previous, renaming) catch e {
-    fail Failure { cause: :bad_input, message: report.describe_bad_rename(e) }
-  }
-
-  reroutes.Rerouted { revision, kept } = reroutes.revise(
-    map, register, approved, rerouted,
-  ) catch e {
+  updated = updates.carry_out(map, previous, request) catch e {
     message = match e {
+      BadRename(bad) => report.describe_bad_rename(bad)
+      UnknownScope(unknown) => report.describe_unknown_scope(unknown)
       Refusal(refusal) => report.describe_refusal(refusal)
-      UnknownScope(unknown) => "can't reroute {unknown.scope}: it isn't in the register"
     }
 
     fail Failure { cause: :bad_input, message }
   }
 
-  checked = legacy.check(map_text, revision) catch e {
+  checked = legacy.check(map_text, updated.revision) catch e {
     fail Failure {
       cause: :old_reader,
       message: "the old reader objects, so nothing was saved: {e.reason}",
@@ -299,18 +292,24 @@ fn draft(
   }
 
   // What holds of the revision holds of the saved text, which reads back with the same entries.
-  prove reroutes.honors(Register.read(checked.csv), map, register, approved, rerouted)
-  prove if rerouted.is_empty() {
-    revisions.honors(Register.read(checked.csv), register, approved)
+  prove reroutes.honors(
+    Register.read(checked.csv),
+    map,
+    updated.previous,
+    request.approved,
+    request.rerouted,
+  )
+  prove if request.rerouted.is_empty() {
+    revisions.honors(Register.read(checked.csv), updated.previous, request.approved)
   }
 
-  prove every rename in renaming {
-    map.doors.has(rename.name) and register.has_code(rename.name)
+  prove every rename in request.renames {
+    map.doors.has(rename.name) and updated.previous.has_code(rename.name)
   }
 
-  prove every rename in renaming { revision.register.has_code(rename.name) }
-  prove every rename in renaming { Register.read(checked.csv).has_code(rename.name) }
-  Draft { register: checked, report: report.of(register, revision, kept, old_names) }
+  prove every rename in request.renames { updated.revision.register.has_code(rename.name) }
+  prove every rename in request.renames { Register.read(checked.csv).has_code(rename.name) }
+  Draft { register: checked, report: report.of(request, updated) }
 }
 
 fn save_and_report(out: Path, next: Draft) {

@@ -30,9 +30,8 @@ pub type Objection =
 
 pub data BadRename { rename: Rename, objection: Objection }
 
-// `old_names` is by the code of each door whose name has changed, and is none if there was no
-// rename.
-pub data Renamed { register: Register, old_names: Map<Code, Name>? }
+// `old_names` is by the code of each door whose name has changed.
+pub data Renamed { register: Register, old_names: Map<Code, Name> }
 
 // The place is the door whose active code the rename gives.
 spec fn applies_to(rename: Rename, previous: Register, place: Place) -> Bool {
@@ -153,7 +152,7 @@ pub fn apply(map: PathMap, take previous: Register, given: [Rename]) -> Renamed 
     }
   }
 
-  if given.is_empty() { return Renamed { register: previous, old_names: none } }
+  if given.is_empty() { return Renamed { register: previous, old_names: Map() } }
 
   var new_names = Map<Name, Name>(), old_names = Map<Code, Name>()
   for at, rename in given {

@@ -33,14 +33,13 @@ test "a door is renamed in all of its rows, and no others" {
   words = each("KB-1/1=Zawadi", "KB-1/1=Zawadi KB-1/1=Zawadi", "KB-1/2=Baraka KB-1/1=Zawadi")
   result = renamed(words, without: "Amina")
   expect has_rows(result, history.replace("Amina", "Zawadi"))
-  expect result.old_names is some(names)
-    and names.entry_list().map(it => "{it.key} {it.value}") == ["KB-1/1 Amina"]
+  expect result.old_names.entry_list().map(it => "{it.key} {it.value}") == ["KB-1/1 Amina"]
 }
 
 test "a door that's given its own name is left alone" {
   result = renamed("KB-1/1=Amina")
-  expect has_rows(result, history) and result.old_names is some(names) and names.is_empty()
-  expect has_rows(renamed(""), history) and renamed("").old_names is none
+  expect has_rows(result, history) and result.old_names.is_empty()
+  expect has_rows(renamed(""), history) and renamed("").old_names.is_empty()
 }
 
 test "doors can swap names, or pass one on, in either order" {

@@ -1,58 +1,101 @@
-// Tells the mapper what a revision means on the ground.
+// Tells the mapper what an update means on the ground, or why it was refused.
 import ./codes { Code }
 import ./maps { Name }
 import ./numbering { Obstacle }
-import ./registers { Place, Register }
+import ./registers { Entry, Place, Register }
 import ./renames { BadRename }
 import ./reroutes { Hold }
-import ./revisions { Refusal, Revision }
+import ./revisions { Refusal }
+import ./scopes { UnknownScope }
+import ./updates { Request, Updated }
 import ./walks { Fault }
 
-pub fn of(
-  previous: Register,
-  revision: Revision,
-  kept: Map<Code, Hold>? = none,
-  old_names: Map<Code, Name>? = none,
-) -> Text {
-  var renamed = List<Text>(), out_of_order = List<Text>()
-  var issued = List<Text>(), retired = List<Text>(), misleading = List<Text>(), held = List<Text>()
-  old_codes = codes_only_in(previous, revision.register)
-  new_codes = codes_only_in(revision.register, previous)
-  for code in revision.register.sorted_codes() {
-    entry = revision.register.entry(code)
-    sign = "{code}  {describe_place(entry.place)}"
-    if old_names?.get(code) is some(old_name) and entry.place is :door(door) {
-      renamed.push("{code}  door {old_name} is now {door}")
-    }
+// Four lists are always there. An option's list is there if it was given, even when it's empty.
+pub fn of(request: Request, updated: Updated) -> Text {
+  Updated { previous, revision, old_names, kept } = updated
+  now = revision.register
+  codes = now.sorted_codes()
 
-    if not previous.entries.has(code) { issued.push(sign + pairing("was", old_codes, entry.place)) }
-    if entry.status == :retired and previous.is_active(code) {
-      retired.push(sign + pairing("now", new_codes, entry.place))
-    }
+  var text = ""
+  if not request.renames.is_empty() {
+    text.add(section("Doors renamed", renamed_doors(now, codes, old_names)))
+  }
 
-    if revision.misleading.get(code) is some(fault) {
-      misleading.push("{sign}: {describe_fault(fault)}")
-    }
+  text.add(section("Signs to paint", signs_to_paint(previous, now, codes)))
+  text.add(section("Signs to paint out", signs_to_paint_out(previous, now, codes)))
+  text.add(
+    section("Misleading signs", with_reasons(now, codes, revision.misleading, describe_fault))
+  )
+  text.add(section("Doors waiting for a code", waiting_doors(revision.waiting)))
+  if not request.rerouted.is_empty() {
+    text.add(
+      section("Doors that keep their old code", with_reasons(now, codes, kept, describe_hold))
+    )
+  }
 
-    if kept?.get(code) is some(hold) { held.push("{sign}: {describe_hold(hold)}") }
-    if revision.out_of_order.get(code) is some(passed) {
-      out_of_order.push("{sign}: the walk passes {passed} first")
+  if not revision.out_of_order.is_empty() {
+    lines =
+      with_reasons(now, codes, revision.out_of_order, passed => "the walk passes {passed} first")
+    text.add(section("Signs out of walking order", lines))
+  }
+
+  text
+}
+
+fn section(title: Str, lines: [Text]) -> Text {
+  var text = "{title}: {lines.size}\n"
+  for line in lines { text.add("  {line}\n") }
+  text
+}
+
+fn renamed_doors(now: Register, codes: [Code], old_names: Map<Code, Name>) -> List<Text> {
+  codes.filter_map(code => {
+    old_name = try old_names.get(code)
+    :door(door) = now.entry(code).place else return none
+    "{code}  door {old_name} is now {door}"
+  })
+}
+
+fn signs_to_paint(previous: Register, now: Register, codes: [Code]) -> List<Text> {
+  old_codes = codes_only_in(previous, now)
+  var lines = List<Text>()
+  for code in codes {
+    if previous.entries.has(code) { continue }
+    place = now.entry(code).place
+    lines.push(describe_sign(code, place) + pairing("was", old_codes, place))
+  }
+
+  lines
+}
+
+fn signs_to_paint_out(previous: Register, now: Register, codes: [Code]) -> List<Text> {
+  new_codes = codes_only_in(now, previous)
+  var lines = List<Text>()
+  for code in codes {
+    Entry { place, status: :retired } = now.entry(code) else continue
+    if previous.is_active(code) {
+      lines.push(describe_sign(code, place) + pairing("now", new_codes, place))
     }
   }
 
-  waiting =
-    revision.waiting.map((door, obstacle) => "{door}: {describe_obstacle(obstacle)}").sorted()
-  sections = [
-    if old_names is none { "" } else { section("Doors renamed", renamed) },
-    section("Signs to paint", issued),
-    section("Signs to paint out", retired),
-    section("Misleading signs", misleading),
-    section("Doors waiting for a code", waiting),
-    if kept is none { "" } else { section("Doors that keep their old code", held) },
-    if out_of_order.is_empty() { "" } else { section("Signs out of walking order", out_of_order) },
-  ]
+  lines
+}
 
-  sections.join("")
+// Lists the signs that have a reason, in the order of `codes`.
+fn with_reasons<R>(
+  now: Register,
+  codes: [Code],
+  reasons: Map<Code, R>,
+  describe: fn(R) -> Text,
+) -> List<Text> {
+  codes.filter_map(code => {
+    reason = try reasons.get(code)
+    "{describe_sign(code, now.entry(code).place)}: {describe(reason)}"
+  })
+}
+
+fn waiting_doors(waiting: Map<Name, Obstacle>) -> List<Text> {
+  waiting.map((door, obstacle) => "{door}: {describe_obstacle(obstacle)}").sorted()
 }
 
 // Returns each door's code that's active in the first register and not in the other.
@@ -72,12 +115,6 @@ fn pairing(word: Str, codes: Map<Name, Code>, place: Place) -> Text {
   if place is :door(door) and codes.get(door) is some(code) { " ({word} {code})" } else { "" }
 }
 
-fn section(title: Str, lines: [Text]) -> Text {
-  var text = "{title}: {lines.size}\n"
-  for line in lines { text.add("  {line}\n") }
-  text
-}
-
 pub fn describe_refusal(refusal: Refusal) -> Text {
   match refusal {
     :unknown_code(code) => "can't retire {code}: it isn't in the register"
@@ -85,6 +122,10 @@ pub fn describe_refusal(refusal: Refusal) -> Text {
     :door_left_without(code, door, obstacle) =>
       "can't retire {code}: {door} would have no code, since {describe_obstacle(obstacle)}"
   }
+}
+
+pub fn describe_unknown_scope(unknown: UnknownScope) -> Text {
+  "can't reroute {unknown.scope}: it isn't in the register"
 }
 
 pub fn describe_bad_rename(bad: BadRename) -> Text {
@@ -101,10 +142,10 @@ pub fn describe_bad_rename(bad: BadRename) -> Text {
   "can't rename {bad.rename.code}: {reason}"
 }
 
-fn describe_place(place: Place) -> Text {
+fn describe_sign(code: Code, place: Place) -> Text {
   match place {
-    :door(door) => "door {door}"
-    :branch(branch) => "{branch.heading.name} {branch.path} from {branch.junction}"
+    :door(door) => "{code}  door {door}"
+    :branch(branch) => "{code}  {branch.heading.name} {branch.path} from {branch.junction}"
   }
 }
 

@@ -1,4 +1,10 @@
+import ./revisions { Revision }
 import ./samples { close, code, put_door, sample_map, sample_register }
+
+// The report of a run that had no --rename or --reroute.
+pub fn without_options(previous: Register, revision: Revision) -> Text {
+  of(Request {}, Updated { previous, revision })
+}
 
 test "a report lists what to paint, what to paint out, what misleads and who waits" {
   var map = sample_map()
@@ -7,7 +13,7 @@ test "a report lists what to paint, what to paint out, what misleads and who wai
   put_door(edit map, "Esther", "River Walk", 1)
   put_door(edit map, "Hamisi", "River Walk", 3)
   revision = revisions.revise(map, sample_register(), [code("KB-1-1/1")])
-  expect of(sample_register(), revision) == """
+  expect without_options(sample_register(), revision) == """
     Signs to paint: 2
       RW-1-1  down Pump Alley from mango tree
       RW-1-1/1  door Chebet (was KB-1-1/1)
@@ -34,7 +40,7 @@ test "a report says how the map has left a sign behind" {
   _ = map.doors.swap_remove("Amina")
   _ = map.paths.swap_remove("Clinic Path")
   _ = map.entrances.swap_remove("RW")
-  lines = of(sample_register(), revisions.revise(map, sample_register(), []))
+  lines = without_options(sample_register(), revisions.revise(map, sample_register(), []))
   expect lines.contains("KB-1/1  door Amina: the route no longer passes door Amina\n")
   expect lines.contains("KB-1-2/1  door Faraji: Clinic Path no longer meets clinic\n")
   expect lines.contains("RW-1/2  door Daudi: the route no longer passes railway\n")
@@ -44,13 +50,15 @@ test "a door's codes are only paired if it loses one and gets the other in the s
   var map = sample_map()
   _ = map.doors.swap_remove("Baraka")
   gone = revisions.revise(map, sample_register(), [code("KB-1/2")])
-  expect of(sample_register(), gone).contains("Signs to paint out: 1\n  KB-1/2  door Baraka\n")
+  expect without_options(sample_register(), gone)
+    .contains("Signs to paint out: 1\n  KB-1/2  door Baraka\n")
 
   back = revisions.revise(sample_map(), gone.register, [])
-  expect of(gone.register, back).starts_with("Signs to paint: 1\n  KB-1/3  door Baraka\n")
+  expect without_options(gone.register, back)
+    .starts_with("Signs to paint: 1\n  KB-1/3  door Baraka\n")
 
   again = revisions.revise(sample_map(), back.register, [code("KB-1/2"), code("KB-1/3")])
-  expect of(back.register, again).starts_with("""
+  expect without_options(back.register, again).starts_with("""
     Signs to paint: 1
       KB-1/4  door Baraka (was KB-1/3)
     Signs to paint out: 1

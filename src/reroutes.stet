@@ -15,8 +15,8 @@ pub type Hold = off_the_map | would_wait(Obstacle)
 // that's kept is in neither.
 type Plan { retiring: Set<Code> = Set(), kept: Map<Code, Hold> = Map() }
 
-// `kept` is by each door's old code, and is none if there was no rerouting.
-pub data Rerouted { revision: Revision, kept: Map<Code, Hold>? }
+// `kept` is by each door's old code.
+pub data Rerouted { revision: Revision, kept: Map<Code, Hold> }
 
 // Every earlier code still stands for the same place. It's retired if it was already, or if the
 // mapper approved it. Otherwise it's only retired if it's covered, and its door still has a code.
@@ -74,14 +74,13 @@ pub fn revise(
   claim if succeeds {
     every code, _ in previous.entries {
       if code.kind == :door and scopes.covers(map, previous, rerouted, code) {
-        not result.revision.register.is_active(code)
-          or (result.kept is some(kept) and kept.has(code))
+        not result.revision.register.is_active(code) or result.kept.has(code)
       }
     }
   }
 
   if rerouted.is_empty() {
-    return Rerouted { revision: revisions.revise(map, previous, approved), kept: none }
+    return Rerouted { revision: revisions.revise(map, previous, approved), kept: Map() }
   }
 
   covered = scopes.covered_signs(map, previous, rerouted)

@@ -105,7 +105,7 @@ test "a branch that's kept can move a new sign into the gap of one that was kept
 
   // Goat Track is level with KB-1-3, and goes after it until KB-1-2 is kept for Faraji.
   previous = Register.read(register_text + "KB-1-3,active,,Well Way,well,up\n")
-  expect revise(map, previous, [], Set.of([Scope.entrance("KB")])).kept?.get(code("KB-1/1"))
+  expect revise(map, previous, [], Set.of([Scope.entrance("KB")])).kept.get(code("KB-1/1"))
     == :would_wait(:next_to_unplaced(code("KB-1-1")))
 }
 

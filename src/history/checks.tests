@@ -7,6 +7,7 @@ import ../report
 import ../reroutes
 import ../revisions { Refusal, Revision }
 import ../samples { door_codes, scope }
+import ../updates { Request, Updated }
 import ./by_hand { rerouted_by_hand, retired_by_hand }
 import ./model { can_walk, is_before, last_stretch, paths_in_reach }
 
@@ -74,8 +75,11 @@ pub fn checked_rerouting(
   check_report(map, previous, expected)
 
   now = result.revision.register
-  text = report.of(previous, result.revision, result.kept)
-  plain = report.of(previous, expected)
+  text = report.of(
+    Request { approved, rerouted: given },
+    Updated { previous, revision: result.revision, kept: result.kept },
+  )
+  plain = report.without_options(previous, expected)
   (first_lists, _) = plain.cut_text("Signs out of walking order: ")
   expect text.starts_with(first_lists) and text.ends_with(plain.trim_prefix(first_lists))
   expect listed(text, "Doors that keep their old code") == codes_where(now, code => kept.has(code))
@@ -171,7 +175,7 @@ fn check_approaches(map: PathMap, previous: Register, revision: Revision) {
 fn check_report(map: PathMap, previous: Register, revision: Revision) {
   now = revision.register
   coded = door_codes(now)
-  text = report.of(previous, revision)
+  text = report.without_options(previous, revision)
   expect listed(text, "Signs to paint") == codes_where(now, code => not previous.entries.has(code))
   expect listed(text, "Signs to paint out")
     == codes_where(now, code => previous.is_active(code) and not now.is_active(code))

@@ -1,0 +1,29 @@
+// Carries out what the mapper asks of an update: first the renames, and then the approvals and the
+// rerouting, which give the next register.
+import ./codes { Code }
+import ./maps { Name, PathMap }
+import ./registers { Register }
+import ./renames { Rename, Renamed }
+import ./reroutes { Hold, Rerouted }
+import ./revisions { Revision }
+import ./scopes { Scope }
+
+// What was given to --approve, --reroute and --rename.
+pub data Request {
+  approved: List<Code> = [],
+  rerouted: Set<Scope> = Set(),
+  renames: List<Rename> = [],
+}
+
+pub data Updated {
+  previous: Register,  // What the revision started from, so its doors have their new names
+  revision: Revision,
+  old_names: Map<Code, Name> = Map(),  // By the code of each door whose name has changed
+  kept: Map<Code, Hold> = Map(),       // The covered doors that keep their codes
+}
+
+pub fn carry_out(map: PathMap, take previous: Register, request: Request) -> Updated {
+  Renamed { register, old_names } = renames.apply(map, previous, request.renames)
+  Rerouted { revision, kept } = reroutes.revise(map, register, request.approved, request.rerouted)
+  Updated { previous: register, revision, old_names, kept }
+}
