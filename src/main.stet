@@ -4,11 +4,11 @@ import io
 import system
 import ./codes { Code }
 import ./legacy { CheckedRegister, Legacy, NoDirections }
-import ./maps { PathMap }
+import ./maps { Name, PathMap }
+import ./promises
 import ./registers { Register }
 import ./renames { BadRename, Rename }
 import ./report
-import ./reroutes
 import ./revisions { Refusal }
 import ./scopes { Scope, UnknownScope }
 import ./updates { Request }
@@ -85,6 +85,31 @@ spec fn is_preview(command: Command) -> Bool {
   command is :update(_, _, options) and options.preview
 }
 
+// The new register keeps every promise, judged by what these files held and by the options. This
+// doesn't call `Update.request`, so that a slip there would be caught.
+spec fn keeps_promises(
+  checked: CheckedRegister,
+  map_file: Path,
+  previous_file: Path,
+  options: Update,
+) -> Bool {
+  request = Request {
+    approved: options.approve,
+    rerouted: Set.of(options.reroute),
+    renames: options.rename,
+  }
+
+  any io.read_text(file, _) returned map_text {
+    any io.read_text(other_file, _) returned previous_text {
+      file == map_file
+        and other_file == previous_file
+        and PathMap.read(map_text) returns map
+        and Register.read(previous_text) returns previous
+        and promises.are_kept(Register.read(checked.csv), map, previous, request)
+    }
+  }
+}
+
 fn main() -> u8 {
   command = cli.read<Command>("doorcodes") catch e { return cli.report(e) }
 
@@ -103,71 +128,9 @@ fn main() -> u8 {
 fn run(command: Command) {
   proved require if command is :update(_, _, options) { options.preview == (options.out is none) }
 
-  // From file to file, an update with no rerouting keeps every code, and retires just those on the
-  // command line.
   claim before save(_, checked) {
-    if command is :update(map_file, previous, options) and options.reroute.is_empty() {
-      any io.read_text(file, _) returned text {
-        any io.read_text(other_file, _) returned map_text {
-          file == previous.path()
-            and other_file == map_file.path()
-            and Register.read(text) returns was
-            and PathMap.read(map_text) returns map
-            and renames.apply(map, was, options.rename) returns renamed
-            and revisions.honors(Register.read(checked.csv), renamed.register, options.approve)
-        }
-      }
-    }
-  }
-
-  // Rerouting adds only signs that it covers on the given map, and leaves no door without a code.
-  claim before save(_, checked) {
-    if command is :update(map_file, previous, options) {
-      any io.read_text(file, _) returned text {
-        any io.read_text(other_file, _) returned map_text {
-          file == previous.path()
-            and other_file == map_file.path()
-            and Register.read(text) returns was
-            and PathMap.read(map_text) returns map
-            and renames.apply(map, was, options.rename) returns renamed
-            and reroutes.honors(
-              Register.read(checked.csv),
-              map,
-              renamed.register,
-              options.approve,
-              Set.of(options.reroute),
-            )
-        }
-      }
-    }
-  }
-
-  // A row's place only changes if its door is renamed, and that door's old addresses lead to it.
-  // No other door's do.
-  claim before save(_, checked) {
-    if command is :update(_, previous, options) {
-      any io.read_text(file, _) returned text {
-        file == previous.path()
-          and Register.read(text) returns was
-          and renames.honors(Register.read(checked.csv), was, options.rename)
-          and renames.keeps_old_addresses(Register.read(checked.csv), was, options.rename)
-          and renames.keeps_doors_apart(Register.read(checked.csv), was)
-      }
-    }
-  }
-
-  // Judged by the register as it was read, a door on the map doesn't lose its code to another.
-  claim before save(_, checked) {
-    if command is :update(map_file, previous, options) {
-      any io.read_text(file, _) returned text {
-        any io.read_text(other_file, _) returned map_text {
-          file == previous.path()
-            and other_file == map_file.path()
-            and Register.read(text) returns was
-            and PathMap.read(map_text) returns map
-            and renames.keeps_painted_codes(Register.read(checked.csv), map, was, options.rename)
-        }
-      }
+    if command is :update(map, previous, options) {
+      keeps_promises(checked, map.path(), previous.path(), options)
     }
   }
 
@@ -190,9 +153,10 @@ fn run(command: Command) {
 
   match command {
     :start(map, options) =>
-      save_and_report(options.out.path(), draft(map.path(), Register.empty(), Request {}))
+      save_and_report(options.out.path(), draft(read(map.path()), Register.empty(), Request {}))
     :update(map, previous, options) => {
-      next = draft(map.path(), parse_register(read(previous.path())), options.request())
+      register = parse_register(read(previous.path()))
+      next = draft(read(map.path()), register, options.request())
       if options.out is some(out) { save_and_report(out.path(), next) } else { print_preview(next) }
     }
     :directions(map, register, code) => print_directions(map.path(), register.path(), code)
@@ -228,51 +192,12 @@ fn print_directions(map_file: Path, register_file: Path, code: Code) {
   }
 }
 
-fn draft(map_file: Path, take previous: Register, request: Request) -> Draft {
+fn draft(map_text: Str, take previous: Register, request: Request) -> Draft {
   claim if succeeds {
-    any io.read_text(file, _) returned text {
-      file == map_file
-        and PathMap.read(text) returns map
-        and renames.apply(map, previous, request.renames) returns renamed
-        and reroutes.honors(
-          Register.read(result.register.csv),
-          map,
-          renamed.register,
-          request.approved,
-          request.rerouted,
-        )
-    }
+    PathMap.read(map_text) returns map
+      and promises.are_kept(Register.read(result.register.csv), map, previous, request)
   }
 
-  claim if succeeds and request.rerouted.is_empty() {
-    any io.read_text(file, _) returned text {
-      file == map_file
-        and PathMap.read(text) returns map
-        and renames.apply(map, previous, request.renames) returns renamed
-        and revisions.honors(Register.read(result.register.csv), renamed.register, request.approved)
-    }
-  }
-
-  claim if succeeds {
-    renames.honors(Register.read(result.register.csv), previous, request.renames)
-      and renames.keeps_old_addresses(Register.read(result.register.csv), previous, request.renames)
-      and renames.keeps_doors_apart(Register.read(result.register.csv), previous)
-  }
-
-  claim if succeeds {
-    any io.read_text(file, _) returned text {
-      file == map_file
-        and PathMap.read(text) returns map
-        and renames.keeps_painted_codes(
-          Register.read(result.register.csv),
-          map,
-          previous,
-          request.renames,
-        )
-    }
-  }
-
-  map_text = read(map_file)
   map = parse_map(map_text)
   updated = updates.carry_out(map, previous, request) catch e {
     message = match e {
@@ -292,23 +217,10 @@ fn draft(map_file: Path, take previous: Register, request: Request) -> Draft {
   }
 
   // What holds of the revision holds of the saved text, which reads back with the same entries.
-  prove reroutes.honors(
-    Register.read(checked.csv),
-    map,
-    updated.previous,
-    request.approved,
-    request.rerouted,
-  )
-  prove if request.rerouted.is_empty() {
-    revisions.honors(Register.read(checked.csv), updated.previous, request.approved)
+  prove every door: Name {
+    if updated.revision.register.has_code(door) { Register.read(checked.csv).has_code(door) }
   }
 
-  prove every rename in request.renames {
-    map.doors.has(rename.name) and updated.previous.has_code(rename.name)
-  }
-
-  prove every rename in request.renames { updated.revision.register.has_code(rename.name) }
-  prove every rename in request.renames { Register.read(checked.csv).has_code(rename.name) }
   Draft { register: checked, report: report.of(request, updated) }
 }
 

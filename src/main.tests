@@ -139,7 +139,7 @@ test "a run that's refused says why, and saves nothing" with scenarios {
     write_file("blocked", map_text.replace(`{"clinic": 0}`, `{"clinic": 0}, "closed": true`))
     write_file("typo", map_text.replace(`"path": "Pump Alley"`, `"path": "Pump"`))
     expect run_command("update map lost -o new") == failure(2, `"lost": no such file or folder`)
-    expect run_command("update map empty -o new")
+    expect run_command("update {each("map", "typo", "lost")} empty -o new")
       == failure(1, "the register: the columns must be code,status,door,path,junction,heading")
     expect run_command("update map twice -o new")
       == failure(1, "the register: Amina has two active codes")

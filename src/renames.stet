@@ -2,7 +2,8 @@
 // goes as if each door had always had its new name.
 import ./codes { Code }
 import ./maps { Name, PathMap, is_name }
-import ./registers { Entry, Place, Register }
+import ./promises { applies_to }
+import ./registers { Entry, Register }
 
 // The door with this active code is now called `name`.
 pub data Rename { code: Code, name: Name }
@@ -32,63 +33,6 @@ pub data BadRename { rename: Rename, objection: Objection }
 
 // `old_names` is by the code of each door whose name has changed.
 pub data Renamed { register: Register, old_names: Map<Code, Name> }
-
-// The place is the door whose active code the rename gives.
-spec fn applies_to(rename: Rename, previous: Register, place: Place) -> Bool {
-  place is :door(_) and previous.entries.get(rename.code) == Entry { place, status: :active }
-}
-
-// Each of a renamed door's rows has its new name, and every other row stands for the same place.
-pub spec fn honors(now: Register, previous: Register, given: [Rename]) -> Bool {
-  every code, was in previous.entries {
-    now.entries.get(code) is some(entry)
-      and (every rename in given {
-        if applies_to(rename, previous, was.place) { entry.place == :door(rename.name) }
-      })
-      and (entry.place == was.place
-        or any rename in given { applies_to(rename, previous, was.place) })
-  }
-}
-
-// Every code that a renamed door has had still names it, and it has an active one. That's all that
-// `Register.successor` needs to follow a retired code there.
-pub spec fn keeps_old_addresses(now: Register, previous: Register, given: [Rename]) -> Bool {
-  every rename in given {
-    now.has_code(rename.name) and every code, was in previous.entries {
-      if applies_to(rename, previous, was.place) {
-        now.entries.get(code) is some(entry) and entry.place == :door(rename.name)
-      }
-    }
-  }
-}
-
-// An active code still stands for its door, if that's on the map and its name isn't given to
-// another.
-pub spec fn keeps_painted_codes(
-  now: Register,
-  map: PathMap,
-  previous: Register,
-  given: [Rename],
-) -> Bool {
-  every code, was in previous.entries {
-    if was.status == :active and was.place is :door(door) and map.doors.has(door) {
-      (now.entries.get(code) is some(entry) and entry.place == was.place)
-        or any rename in given { rename.name == door and rename.code != code }
-    }
-  }
-}
-
-// Two codes stand for the same place just if they did before, so one door's old address never comes
-// to lead to another.
-pub spec fn keeps_doors_apart(now: Register, previous: Register) -> Bool {
-  every code, was in previous.entries {
-    every other_code, other_was in previous.entries {
-      now.entries.get(code) is some(entry)
-        and now.entries.get(other_code) is some(other)
-        and (entry.place == other.place) == (was.place == other_was.place)
-    }
-  }
-}
 
 spec fn is_active_door(register: Register, code: Code) -> Bool {
   register.is_active(code) and code.kind == :door
@@ -136,13 +80,16 @@ pub fn apply(map: PathMap, take previous: Register, given: [Rename]) -> Renamed 
   }
 
   claim if given.is_empty() { succeeds and identical(result.register, previous) }
-  claim if succeeds { honors(result.register, previous, given) }
-  claim if succeeds { keeps_painted_codes(result.register, map, previous, given) }
-  claim if succeeds { keeps_doors_apart(result.register, previous) }
+  claim if succeeds {
+    promises.names_change_as_asked(result.register, previous, given)
+  }
 
   claim if succeeds {
-    every rename in given { result.register.has_code(rename.name) }
+    promises.keeps_painted_codes(result.register, map, previous, given)
   }
+
+  claim if succeeds { promises.keeps_doors_apart(result.register, previous) }
+  claim if succeeds { promises.renamed_doors_have_codes(result.register, given) }
 
   // No code is added, dropped, retired or brought back.
   claim if succeeds {

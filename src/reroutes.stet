@@ -2,6 +2,7 @@
 import ./codes { Code }
 import ./maps { Name, PathMap }
 import ./numbering { Obstacle }
+import ./promises
 import ./registers { Register }
 import ./revisions { Revision }
 import ./scopes { Scope }
@@ -18,27 +19,6 @@ type Plan { retiring: Set<Code> = Set(), kept: Map<Code, Hold> = Map() }
 // `kept` is by each door's old code.
 pub data Rerouted { revision: Revision, kept: Map<Code, Hold> }
 
-// Every earlier code still stands for the same place. It's retired if it was already, or if the
-// mapper approved it. Otherwise it's only retired if it's covered, and its door still has a code.
-pub spec fn honors(
-  now: Register,
-  map: PathMap,
-  previous: Register,
-  approved: [Code],
-  rerouted: Set<Scope>,
-) -> Bool {
-  every code, was in previous.entries {
-    now.entries.get(code) is some(entry)
-      and entry.place == was.place
-      and if was.status == :retired or approved.has(code) {
-        entry.status == :retired
-      } else {
-        (entry.status == :active or scopes.covers(map, previous, rerouted, code))
-          and if was.place is :door(door) { now.has_code(door) } else { true }
-      }
-  }
-}
-
 pub fn revise(
   map: PathMap,
   previous: Register,
@@ -46,12 +26,12 @@ pub fn revise(
   rerouted: Set<Scope>,
 ) -> Rerouted {
   claim if succeeds {
-    honors(result.revision.register, map, previous, approved, rerouted)
+    promises.codes_retire_as_asked(result.revision.register, map, previous, approved, rerouted)
   }
 
   // With no rerouting, just the approved codes are retired.
   claim if succeeds and rerouted.is_empty() {
-    revisions.honors(result.revision.register, previous, approved)
+    revisions.retires_just_approved(result.revision.register, previous, approved)
   }
 
   // A sign that still works is only retired if the mapper named it.

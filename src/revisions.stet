@@ -22,7 +22,7 @@ pub type Refusal =
 
 // Every earlier code still stands for the same place. It's retired if it was already, or if the
 // mapper approved, and in no other case.
-pub spec fn honors(now: Register, previous: Register, approved: [Code]) -> Bool {
+pub spec fn retires_just_approved(now: Register, previous: Register, approved: [Code]) -> Bool {
   every code, was in previous.entries {
     now.entries.get(code) is some(entry)
       and entry.place == was.place
@@ -56,7 +56,7 @@ pub fn revise(map: PathMap, previous: Register, approved: [Code]) -> Revision {
     every code in approved { previous.entries.has(code) }
   }
 
-  claim if succeeds { honors(result.register, previous, approved) }
+  claim if succeeds { retires_just_approved(result.register, previous, approved) }
   claim if succeeds {
     walks.lists_misleading(map, result.register, result.misleading)
   }
@@ -114,7 +114,7 @@ pub fn revise(map: PathMap, previous: Register, approved: [Code]) -> Revision {
 }
 
 pub fn with_retirements(previous: Register, approved: [Code]) -> Register {
-  claim if succeeds { honors(result, previous, approved) }
+  claim if succeeds { retires_just_approved(result, previous, approved) }
   claim if succeeds {
     every code in approved { previous.entries.has(code) }
   }

@@ -2,6 +2,7 @@
 // rerouting, which give the next register.
 import ./codes { Code }
 import ./maps { Name, PathMap }
+import ./promises
 import ./registers { Register }
 import ./renames { Rename, Renamed }
 import ./reroutes { Hold, Rerouted }
@@ -23,6 +24,10 @@ pub data Updated {
 }
 
 pub fn carry_out(map: PathMap, take previous: Register, request: Request) -> Updated {
+  claim if succeeds {
+    promises.are_kept(result.revision.register, map, previous, request)
+  }
+
   Renamed { register, old_names } = renames.apply(map, previous, request.renames)
   Rerouted { revision, kept } = reroutes.revise(map, register, request.approved, request.rerouted)
   Updated { previous: register, revision, old_names, kept }
