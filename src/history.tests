@@ -123,7 +123,7 @@ test "renames give what a mapper would type by hand, and old addresses follow th
     if not given.is_empty() {
       text = report.of(
         Request { renames: given },
-        Updated { previous: expected, revision, old_names: renamed.old_names },
+        Updated { previous: expected, revision, new_names: renamed.new_names },
       )
       expect listed(text, "Doors renamed") == codes_where(
         register,

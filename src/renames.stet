@@ -22,54 +22,20 @@ pub Rename is FromText {
   }
 }
 
+// The five refusals, in the order in which they're checked. Only the first that's found is told.
 pub type Objection =
+  // Each rename is checked for these three before the next one is.
   | not_an_active_door
   | not_on_the_map
   | second_name(first: Name)
+  // All of the renames are then checked for this one, and then all of them for the last.
   | name_taken(by: Code)
   | still_on_the_map(old_name: Name)
 
 pub data BadRename { rename: Rename, objection: Objection }
 
-// `old_names` is by the code of each door whose name has changed.
-pub data Renamed { register: Register, old_names: Map<Code, Name> }
-
-spec fn is_active_door(register: Register, code: Code) -> Bool {
-  register.is_active(code) and code.kind == :door
-}
-
-// The door that has or had this code would end up with the name, by a rename or for lack of one.
-spec fn would_be_called(previous: Register, given: [Rename], code: Code, name: Name) -> Bool {
-  given.has(Rename { code, name })
-    or (previous.entries.get(code)?.place == :door(name)
-      and every rename in given { not applies_to(rename, previous, :door(name)) })
-}
-
-// The objection is to one of the given renames, and what it says is true.
-spec fn is_grounded(bad: BadRename, map: PathMap, previous: Register, given: [Rename]) -> Bool {
-  Rename { code, name } = bad.rename
-  given.has(bad.rename) and match bad.objection {
-    :not_an_active_door => not is_active_door(previous, code)
-    :not_on_the_map => not map.doors.has(name)
-    :second_name(first) => first != name and given.has(Rename { code, name: first })
-    :name_taken(holder) => would_be_called(previous, given, holder, name)
-      and previous.entries.get(holder)?.place != previous.entries.get(code)?.place
-    :still_on_the_map(old_name) => applies_to(bad.rename, previous, :door(old_name))
-      and map.doors.has(old_name)
-      and every rename in given { rename.name != old_name }
-  }
-}
-
-// `new_names` has just what the renames say, by each door's old name.
-spec fn lists_new_names(new_names: Map<Name, Name>, previous: Register, given: [Rename]) -> Bool {
-  (every rename in given {
-    previous.entries.get(rename.code) is some(Entry { place: :door(door), status: :active })
-      and new_names.get(door) == rename.name
-  })
-    and every door, _ in new_names {
-      any rename in given { applies_to(rename, previous, :door(door)) }
-    }
-}
+// `new_names` is by each door's old name. A door that's given the name that it has is there too.
+pub data Renamed { register: Register, new_names: Map<Name, Name> }
 
 pub fn apply(map: PathMap, take previous: Register, given: [Rename]) -> Renamed {
   claim if fails bad { is_grounded(bad, map, previous, given) }
@@ -99,9 +65,23 @@ pub fn apply(map: PathMap, take previous: Register, given: [Rename]) -> Renamed 
     }
   }
 
-  if given.is_empty() { return Renamed { register: previous, old_names: Map() } }
+  if given.is_empty() { return Renamed { register: previous, new_names: Map() } }
 
-  var new_names = Map<Name, Name>(), old_names = Map<Code, Name>()
+  new_names = check_each_rename(map, previous, given)
+  check_names_are_free(previous, given, new_names)
+  check_old_names_are_gone(map, previous, given)
+  Renamed { register: previous.with_names(new_names), new_names }
+}
+
+// Returns the doors' new names, by their old ones.
+fn check_each_rename(map: PathMap, previous: Register, given: [Rename]) -> Map<Name, Name> {
+  claim if fails bad { is_grounded(bad, map, previous, given) }
+  claim if succeeds {
+    lists_new_names(result, previous, given)
+      and every rename in given { map.doors.has(rename.name) }
+  }
+
+  var new_names = Map<Name, Name>()
   for at, rename in given {
     invariant lists_new_names(new_names, previous, given[..at])
 
@@ -113,12 +93,9 @@ pub fn apply(map: PathMap, take previous: Register, given: [Rename]) -> Renamed 
     }
 
     new_names[door] = rename.name
-    if door != rename.name { old_names[rename.code] = door }
   }
 
-  check_names_are_free(previous, given, new_names)
-  check_old_names_are_gone(map, previous, given)
-  Renamed { register: previous.with_names(new_names), old_names }
+  new_names
 }
 
 // A door is known by its name, so two with the same one would share their addresses, even if one
@@ -188,4 +165,41 @@ fn check_old_names_are_gone(map: PathMap, previous: Register, given: [Rename]) {
       fail BadRename { rename, objection: :still_on_the_map(door) }
     }
   }
+}
+
+// The objection is to one of the given renames, and what it says is true.
+spec fn is_grounded(bad: BadRename, map: PathMap, previous: Register, given: [Rename]) -> Bool {
+  Rename { code, name } = bad.rename
+  given.has(bad.rename) and match bad.objection {
+    :not_an_active_door => not is_active_door(previous, code)
+    :not_on_the_map => not map.doors.has(name)
+    :second_name(first) => first != name and given.has(Rename { code, name: first })
+    :name_taken(holder) => would_be_called(previous, given, holder, name)
+      and previous.entries.get(holder)?.place != previous.entries.get(code)?.place
+    :still_on_the_map(old_name) => applies_to(bad.rename, previous, :door(old_name))
+      and map.doors.has(old_name)
+      and every rename in given { rename.name != old_name }
+  }
+}
+
+spec fn is_active_door(register: Register, code: Code) -> Bool {
+  register.is_active(code) and code.kind == :door
+}
+
+// The door that has or had this code would end up with the name, by a rename or for lack of one.
+spec fn would_be_called(previous: Register, given: [Rename], code: Code, name: Name) -> Bool {
+  given.has(Rename { code, name })
+    or (previous.entries.get(code)?.place == :door(name)
+      and every rename in given { not applies_to(rename, previous, :door(name)) })
+}
+
+// `new_names` has just what the renames say, by each door's old name.
+spec fn lists_new_names(new_names: Map<Name, Name>, previous: Register, given: [Rename]) -> Bool {
+  (every rename in given {
+    previous.entries.get(rename.code) is some(Entry { place: :door(door), status: :active })
+      and new_names.get(door) == rename.name
+  })
+    and every door, _ in new_names {
+      any rename in given { applies_to(rename, previous, :door(door)) }
+    }
 }

@@ -23,6 +23,15 @@ fn has_rows(result: Renamed, text: Str) -> Bool {
     and result.register.coded_doors == expected.coded_doors
 }
 
+// Returns the old and the new name of each door whose name has changed.
+fn Renamed.changes(self) -> List<Text> {
+  @new_names.filter_map((old_name, name) => if name == old_name {
+    none
+  } else {
+    "{old_name} {name}"
+  })
+}
+
 expect Rename.read("KB-1/1= Duka, Bei=Poa")
   == Rename { code: code("KB-1/1"), name: " Duka, Bei=Poa" }
 
@@ -33,13 +42,13 @@ test "a door is renamed in all of its rows, and no others" {
   words = each("KB-1/1=Zawadi", "KB-1/1=Zawadi KB-1/1=Zawadi", "KB-1/2=Baraka KB-1/1=Zawadi")
   result = renamed(words, without: "Amina")
   expect has_rows(result, history.replace("Amina", "Zawadi"))
-  expect result.old_names.entry_list().map(it => "{it.key} {it.value}") == ["KB-1/1 Amina"]
+  expect result.changes() == ["Amina Zawadi"]
 }
 
 test "a door that's given its own name is left alone" {
   result = renamed("KB-1/1=Amina")
-  expect has_rows(result, history) and result.old_names.is_empty()
-  expect has_rows(renamed(""), history) and renamed("").old_names.is_empty()
+  expect has_rows(result, history) and result.changes().is_empty()
+  expect has_rows(renamed(""), history) and renamed("").changes().is_empty()
 }
 
 test "doors can swap names, or pass one on, in either order" {
@@ -93,4 +102,19 @@ test "no two doors with active codes get the same name" {
   }
 
   panic("the rename should have been refused")
+}
+
+test "of several mistakes, the one that's checked first is told" {
+  expect renamed("KB-1/9=zawadi") fails BadRename { objection: :not_an_active_door, .. }
+  expect renamed("KB-1/1=Zawadi KB-1/1=zawadi KB-1/9=Imani") fails BadRename {
+    objection: :not_on_the_map,
+    ..,
+  }
+
+  expect renamed("KB-1/2=Imani KB-1/1=Zawadi KB-1/1=Amina KB-1/9=Imani") fails BadRename {
+    objection: :second_name("Zawadi"),
+    ..,
+  }
+
+  expect renamed("KB-1/1=Zawadi KB-1/2=Imani") fails BadRename { objection: :name_taken(_), .. }
 }

@@ -12,13 +12,13 @@ import ./walks { Fault }
 
 // Four lists are always there. An option's list is there if it was given, even when it's empty.
 pub fn of(request: Request, updated: Updated) -> Text {
-  Updated { previous, revision, old_names, kept } = updated
+  Updated { previous, revision, new_names, kept } = updated
   now = revision.register
   codes = now.sorted_codes()
 
   var text = ""
   if not request.renames.is_empty() {
-    text.add(section("Doors renamed", renamed_doors(now, codes, old_names)))
+    text.add(section("Doors renamed", renamed_doors(previous, codes, new_names)))
   }
 
   text.add(section("Signs to paint", signs_to_paint(previous, now, codes)))
@@ -48,11 +48,13 @@ fn section(title: Str, lines: [Text]) -> Text {
   text
 }
 
-fn renamed_doors(now: Register, codes: [Code], old_names: Map<Code, Name>) -> List<Text> {
+// Each door is listed by the code that it had before the run, even if that's now retired.
+fn renamed_doors(previous: Register, codes: [Code], new_names: Map<Name, Name>) -> List<Text> {
+  old_names = Map.of_pairs(new_names.map((old_name, name) => (name, old_name)))
   codes.filter_map(code => {
-    old_name = try old_names.get(code)
-    :door(door) = now.entry(code).place else return none
-    "{code}  door {old_name} is now {door}"
+    Entry { place: :door(door), status: :active } = try previous.entries.get(code) else return none
+    old_name = try old_names.get(door)
+    if old_name == door { none } else { "{code}  door {old_name} is now {door}" }
   })
 }
 

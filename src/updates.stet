@@ -19,7 +19,7 @@ pub data Request {
 pub data Updated {
   previous: Register,  // What the revision started from, so its doors have their new names
   revision: Revision,
-  old_names: Map<Code, Name> = Map(),  // By the code of each door whose name has changed
+  new_names: Map<Name, Name> = Map(),  // By each door's old name
   kept: Map<Code, Hold> = Map(),       // The covered doors that keep their codes
 }
 
@@ -28,7 +28,7 @@ pub fn carry_out(map: PathMap, take previous: Register, request: Request) -> Upd
     promises.are_kept(result.revision.register, map, previous, request)
   }
 
-  Renamed { register, old_names } = renames.apply(map, previous, request.renames)
+  Renamed { register, new_names } = renames.apply(map, previous, request.renames)
   Rerouted { revision, kept } = reroutes.revise(map, register, request.approved, request.rerouted)
-  Updated { previous: register, revision, old_names, kept }
+  Updated { previous: register, revision, new_names, kept }
 }
