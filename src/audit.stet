@@ -120,7 +120,6 @@ pub fn new_codes_are_in_order(map: PathMap, previous: Register, now: Register) -
     if entry.status == :retired { continue }
     distance = walks.distance_to(map, now, code.route, entry.place) else {
       if not leaves_an_entrance(code) { unplaced.get_or_insert(code.series(), []).push(code.label) }
-
       continue
     }
 

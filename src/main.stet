@@ -155,6 +155,7 @@ fn run(command: Command) {
     :start(map, options) =>
       save_and_report(options.out.path(), draft(read(map.path()), Register.empty(), Request {}))
     :update(map, previous, options) => {
+      // A mistake in the register is told before one in the map.
       register = parse_register(read(previous.path()))
       next = draft(read(map.path()), register, options.request())
       if options.out is some(out) { save_and_report(out.path(), next) } else { print_preview(next) }

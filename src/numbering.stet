@@ -1,9 +1,9 @@
 // Finds a code for each door that has none, and for each new branch on the way to one.
 import ./approaches { Approaches, Way }
 import ./codes { Code, Kind, Series }
+import ./lineups { Lineup, Sign }
 import ./maps { Metres, Name, PathMap }
 import ./registers { Branch, Place, Register }
-import ./lineups { Lineup, Sign }
 import ./walks { Fault }
 
 // Why a door has to wait for its code.

@@ -74,7 +74,7 @@ spec fn is_off_the_map(map: PathMap, register: Register, code: Code) -> Bool {
     and not map.doors.has(door)
 }
 
-// The plan only retires covered signs, and never that of a door which couldn't get another.
+// The plan only retires covered signs, and never that of a door that's off the map.
 spec fn Plan.is_safe(self, map: PathMap, previous: Register, covered: Set<Code>) -> Bool {
   every code in @retiring {
     covered.has(code) and not is_off_the_map(map, previous, code)

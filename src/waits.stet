@@ -6,10 +6,10 @@
 // Only the first new sign on that way has painted ones around it, so only its series matters.
 import ./codes { Code, Route, Series }
 import ./labels { Label }
+import ./lineups { Lineup, Sign }
 import ./maps { Metres, Name, PathMap }
 import ./numbering { Obstacle }
 import ./registers { Place, Register }
-import ./lineups { Lineup, Sign }
 import ./walks
 
 pub type Waits { sites: Map<Series, Site> }
