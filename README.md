@@ -1,22 +1,44 @@
 # doorcodes
 
-Gives a neighborhood's doors codes that describe the walk there. `KB-1-2/7` means: start at entrance
-KB, take branch 1, then branch 2, and find door 7.
+doorcodes is a command for community mappers. It gives each door in a neighborhood a code that describes
+the walk there. `KB-1-2/7` means: start at entrance KB, take branch 1, then branch 2, and find door 7.
 
-It replaces the writer in legacy/door_register.py, which numbers everything afresh. This one keeps
-what's painted, and fits new doors between with suffixes. The reader in that Python module checks
-every register before it's saved.
+You give it a map of the footpaths and doors, and it writes a *register* of their codes. It also prints a
+report of the *signs* to paint, one for each door and one for each branch on the way. When the map changes,
+it keeps the codes that are painted, and fits new doors between them with suffixes, such as 1N between 1
+and 2. A painted code only changes if you approve it, and the old code is then *retired* for good.
+The report also lists the signs that a closed path has spoiled, and the doors that can't have a code yet.
+
+It replaces the writer in legacy/door_register.py, which numbers everything afresh. The old reader in that
+Python module still checks every register before it's saved.
 
 ## Running it
-Build with `stet release -o out/doorcodes`, which needs Python 3.11 and a C compiler. Keep the
-folder out/ together, since it holds the Python module too.
+Build it with `stet release -o out/doorcodes`, which needs Python 3.11 and a C compiler. Keep the folder
+out/ together, since it holds the Python module too. The commands on this page run in order, from the
+project's top folder, and each shows all of its output.
 
-    out/doorcodes start sample/map.json --out first.csv
+Use `start` to write a neighborhood's first register:
 
-Later, Market Lane closes and two doors are built. The mapper approves a new code for Chebet:
+    $ out/doorcodes start sample/map.json --out first.csv
+    Signs to paint: 10
+      KB-1  up Market Lane from bus stop
+      KB-1/1  door Amina
+      KB-1/2  door Baraka
+      KB-1-1  up Pump Alley from pump
+      KB-1-1/1  door Chebet
+      KB-1-2  up Clinic Path from clinic
+      KB-1-2/1  door Faraji
+      RW-1  down River Walk from railway
+      RW-1/1  door Esther
+      RW-1/2  door Daudi
+    Signs to paint out: 0
+    Misleading signs: 0
+    Doors waiting for a code: 0
 
-    out/doorcodes update sample/later.json first.csv --approve KB-1-1/1 --out second.csv
+After that, use `update` whenever the map changes. In sample/later.json, Market Lane has closed and two
+doors have been built. Chebet's code leads along that lane, so the mapper approves a new one:
 
+    $ out/doorcodes update sample/later.json first.csv --approve KB-1-1/1 --out second.csv
     Signs to paint: 3
       RW-1/1N  door Gathoni
       RW-1-1  down Pump Alley from mango tree
@@ -26,68 +48,88 @@ Later, Market Lane closes and two doors are built. The mapper approves a new cod
     Misleading signs: 6
       KB-1  up Market Lane from bus stop: Market Lane is closed
       KB-1/1  door Amina: Market Lane is closed
-      ...
+      KB-1/2  door Baraka: Market Lane is closed
+      KB-1-1  up Pump Alley from pump: Market Lane is closed
+      KB-1-2  up Clinic Path from clinic: Market Lane is closed
+      KB-1-2/1  door Faraji: Market Lane is closed
     Doors waiting for a code: 1
       Hamisi: no open route leads there
 
-    out/doorcodes directions sample/later.json second.csv RW-1-1/1
+A sign is *misleading* if a walker can't follow it any more. It keeps its code until you approve a change.
 
+Always update from the newest register, since it's the only record of what's painted and retired.
+`--out` never replaces another file. With `--preview` in place of `--out`, an update makes the same checks
+and prints the same report, but saves nothing.
+
+`--approve` can be repeated. It's refused, and nothing is saved, if the code isn't in the register, or if
+its door is on the map and would have to wait for a new one. A branch can only be retired along with the
+codes on it.
+
+Use `directions` to read a code as a walk:
+
+    $ out/doorcodes directions sample/later.json second.csv RW-1-1/1
     Start at entrance RW, at railway.
     There, take branch 1, River Walk.
     Walk 115 m, then take branch 1, Pump Alley.
     Walk 18 m, then find door 1, Chebet.
 
-Always update from the newest register, since it's the only record of what's painted and retired.
-`--approve` can be repeated, and `--out` never replaces another file. With `--preview` in place of
-`--out`, an update makes the same checks and prints the same report, but saves nothing.
+An old address still leads to its door, however many times the code has changed:
 
-The exit code is 0 on success, even if signs mislead or doors wait. It's 1 for a mistake in the map,
-the register, an approval, a rerouting or a rename, or a code with no directions, 2 for a wrong command
-line or a file that can't be read or written, and 3 if the old reader objects. It's 101 if the program
-fails one of its own checks, or Python crashes.
+    $ out/doorcodes directions sample/later.json second.csv KB-1-1/1
+    KB-1-1/1 is retired. Chebet now has RW-1-1/1.
+    Start at entrance RW, at railway.
+    There, take branch 1, River Walk.
+    Walk 115 m, then take branch 1, Pump Alley.
+    Walk 18 m, then find door 1, Chebet.
+
+If the door's active code is misleading, there are no directions, and the error gives both codes.
 
 ## Rerouting
 `--reroute CODE` approves every misleading sign at that code or beyond it, which are called *covered*.
 CODE is a door's, a branch's or an entrance's name, and has to be in the register. KB-1 covers KB-1/2
 and KB-1-2/7, but not KB-10 or KB-1N. The option can be repeated, and `--approve` works beside it.
 
-    out/doorcodes update sample/later.json first.csv --reroute KB-1 --preview
+This preview shows what the update above would have done with `--reroute` in place of `--approve`:
 
+    $ out/doorcodes update sample/later.json first.csv --reroute KB-1 --preview
     Preview: nothing is saved, so paint nothing yet.
     Signs to paint: 3
-      ...
+      RW-1/1N  door Gathoni
+      RW-1-1  down Pump Alley from mango tree
+      RW-1-1/1  door Chebet (was KB-1-1/1)
     Signs to paint out: 2
       KB-1-1  up Pump Alley from pump
       KB-1-1/1  door Chebet (now RW-1-1/1)
-    ...
+    Misleading signs: 5
+      KB-1  up Market Lane from bus stop: Market Lane is closed
+      KB-1/1  door Amina: Market Lane is closed
+      KB-1/2  door Baraka: Market Lane is closed
+      KB-1-2  up Clinic Path from clinic: Market Lane is closed
+      KB-1-2/1  door Faraji: Market Lane is closed
+    Doors waiting for a code: 1
+      Hamisi: no open route leads there
     Doors that keep their old code: 3
       KB-1/1  door Amina: no open route leads there
-      ...
+      KB-1/2  door Baraka: no open route leads there
+      KB-1-2/1  door Faraji: no open route leads there
 
 A covered door keeps its old code if it's off the map, or would have to wait for a new one. So do the
 branches that lead to it. Those signs can hold up other covered doors, which then keep their codes
 too. An approved code is never kept, so approving a door that has gone for good can free the others.
 
-An old address still leads to its door, however many times the code has changed:
-
-    out/doorcodes directions sample/later.json second.csv KB-1-1/1
-
-    KB-1-1/1 is retired. Chebet now has RW-1-1/1.
-    Start at entrance RW, at railway.
-    ...
-
-If the door's active code is misleading, there are no directions, and the error gives both codes.
-
 ## Renaming a door
-When Amina's door becomes Zawadi's, change its name on the map, and give its active code to
-`--rename CODE=NAME`. NAME is everything after the first `=`, spelled exactly as on the map.
+When a door's name changes, change it on the map, and give the door's active code to `--rename CODE=NAME`.
+NAME is everything after the first `=`, spelled exactly as on the map. In sample/renamed.json, Amina's door
+has become Zawadi's. Market Lane has opened again too, so its signs work, and Hamisi gets a code:
 
-    out/doorcodes update renamed.json first.csv --rename KB-1/1=Zawadi --out second.csv
-
+    $ out/doorcodes update sample/renamed.json second.csv --rename KB-1/1=Zawadi --out third.csv
     Doors renamed: 1
       KB-1/1  door Amina is now Zawadi
-    Signs to paint: 0
-    ...
+    Signs to paint: 1
+      KB-1-2/2  door Hamisi
+    Signs to paint out: 0
+    Misleading signs: 0
+    Doors waiting for a code: 0
 
 The new name goes in all of that door's rows, retired ones too, so its old addresses still lead to it.
 The rest of the update, with any `--approve`, `--reroute` or `--preview`, goes as if the door had
@@ -110,8 +152,7 @@ door or junction the map no longer has on that branch, since their order can't b
 
     Juma: its sign would fall next to KB-1/2, which the map no longer has on that branch
 
-That wait ends when you put the place back on the map, or approve retiring its code. A branch can
-only be retired along with the codes on it. An approval is refused if its own door would have to wait.
+That wait ends when you put the place back on the map, or approve retiring its code.
 
 ## Signs out of walking order
 If doors or junctions have moved past each other, the report ends with one more list:
@@ -149,6 +190,15 @@ if the metres grow that way and otherwise `down`.
 which a plain alphabetical sort isn't. A suffix has no I or O, and never ends in A, so there's always
 room for another door.
 
+## Exit codes
+| Code | Meaning |
+|-|-|
+| 0 | The run succeeded, even if signs mislead or doors wait. |
+| 1 | The map, the register, an approval, a rerouting or a rename has a mistake, or a code has no directions. |
+| 2 | The command line is wrong, or a file can't be read or written. |
+| 3 | The old reader objects. |
+| 101 | The program failed one of its own checks, or Python crashed. |
+
 ## Limits
 - **A rename on the map alone isn't recognized,** since there are no ids. Give `--rename` for a door.
   To rename a path or a junction, rename it in the register too, before the update. Otherwise the old
@@ -184,70 +234,61 @@ room for another door.
   has been moved past it, the code misleads, and a new sign in another gap can be out of order with
   it. So bring such a sign back to the map, or retire it, before you add doors on that branch.
 
-## How sure it is
-These rules start from the map, the register and the options as they were read. A door is known only by
-its name, so its rows are all those with that name, even the retired rows of an earlier door that had it.
+## What's proved, and what's only tested
+A rule that's *proved* holds for every map, register and option. One that's *tested* has held in the cases
+that were tried. Both go by the files that you give, so neither can catch the mistakes under "Limits".
 
-**Proved,** for any map, register, approvals, rerouting and renames:
-- An active code whose door is on the map still stands for that door in the saved register, unless a
-  rename gives its name to another door.
-- A rename changes the name in all of that door's rows, and nothing else. In the saved register, the
-  door's old codes have its new name, and it has an active code. No other door's old code has that name.
-  The rules below apply after the renames.
-- A rename is refused for each of the five reasons under "Renaming a door", and for no other.
-- An update keeps every code that it read, for the same door or branch. It retires those given to
-  `--approve`, and no others unless `--reroute` covers them. A retired one stays retired, so it's
-  never reused.
-- Rerouting never retires a sign that still works, and never leaves a door without a code, on the map
-  or off it. That it gives a covered door a new code when it can is only tested.
-- No door has two active codes, and no active code leads past a retired sign. Every branch that a code
-  names is in the register, so none is issued a second time.
-- The signs found to be misleading are exactly the active ones that a walker can't follow, along open
-  paths and past active signs, to their door or branch. A sign that's only out of walking order doesn't count.
-- If two working signs of one kind on a branch are out of walking order, at least one such pair there is
-  found for the report. Every pair that's found is out of order. That they're just the neighbors on the
-  walk is only tested.
-- Without `--reroute`, an approval is only refused if its code is unknown, if it's a branch that an
-  unapproved code still uses, or if its door is on the map and is found to have to wait. Whether the
-  door really has to wait is only tested.
-- Given the signs along a branch, each code fitted among them is unused, in walking order, and not next
-  to an unplaced sign. Those signs only hold up a new one if it falls next to an unplaced sign, or
-  between two that are out of order. Gathering the signs and choosing the branch aren't proved, so the
-  result is checked, as below.
-- Only a register that the old reader has checked is saved, and never over a file that holds something
-  different. A real run's report only comes after the save.
-- A preview changes no file, and only reports on a register that has passed the same checks as one
-  that's saved.
+### Proved
+**Your codes are kept.**
+- An update keeps every code, for the same door or branch, apart from the names that you change.
+- It retires the codes that you approve, and no others unless `--reroute` covers them. A retired code stays
+  retired, so it's never reused.
+- Rerouting never retires a sign that still works, and never leaves a door without a code.
+- No door has two active codes, and no active code leads past a retired sign.
 
-**Checked on every run.** These checks are proved to let nothing else through, and to come before the
-save. That a run passes them is only tested. One that doesn't saves nothing, and exits with 101, or
-with 3 if it's the old reader that objects.
-- Every new code can be followed along open paths and past active signs.
-- Every new code sorts in walking order with the active signs on its branch: doors with doors, and
-  branches with branches. That covers an unplaced sign too, if it comes back in order with the painted
-  signs that stayed, and none of the others has changed places.
-- Every door on the map has a code or is listed as waiting, and one that had a code still has one.
-- The text that's saved reads back as the same register, so the next update starts from it.
-- The old reader reads that text with the same map. It finds the same codes, takes the same ones to
-  be retired, and is misled by the same ones.
+**A rename changes only a name.**
+- All of the door's old codes get its new name, and it still has an active one. No other door's old code
+  has that name.
+- A rename never takes the code of a door that's on the map, unless that door's name is given to another.
+- A rename is refused for the five reasons under "Renaming a door", and for no other.
 
-**Only tested:**
-- That the map, the register and the options are read as their text means. Nothing checks that the
-  register is the newest or has all its rows, or that each renamed door was given to `--rename` by its
-  own code.
-- That the report lists just the doors whose names changed. Renames in random histories are compared
-  with edits by hand.
-- That a mistake in the map names its entry.
-- The choice of approaches, and that a door only waits for one of the reasons above. Random histories
-  and random registers of small maps are compared with a plain model, and first registers with the
-  old writer's.
-- Which covered doors and branches are kept, and why, and that a rerouting is only refused for an
-  unknown code or for an approval beside it. Random maps are compared with a plain model, which makes
-  a whole update for each round of waits.
-- The printed report, whose lists and pairs of codes are checked on those random maps too, and that a
+**Signs are judged rightly.**
+- The signs that are found to be misleading are exactly the active ones that a walker can't follow.
+- If a branch's working doors, or the branches that leave it, are out of walking order, at least one such
+  pair is found. No pair that's in order is.
+- Given the signs on a branch, a code that's fitted among them is unused and in walking order. Choosing
+  the branch and gathering its signs aren't proved, so the result is checked, as below.
+
+**Your files are safe.**
+- A register is only saved once the old reader has checked it, and never over a file that holds something else.
+- You aren't told to paint a code until it has been saved. A preview makes the same checks of the register,
+  and changes no file.
+
+### Checked on every run
+The program checks these rules before it saves, and the checks are proved to let no breach through. If
+one fails, nothing is saved, and the exit code is 101, or 3 if it's the old reader that objects.
+- Every new code can be followed along open paths.
+- Every new code is in walking order with the active signs of its kind on its branch. That includes an
+  unplaced sign that comes back in order with the painted ones, so long as the others haven't changed places.
+- Every door on the map has a code or is found to be waiting, and one that had a code still has one.
+- The saved file reads back as the same register.
+- The old reader agrees on which codes there are, which are retired and which mislead.
+
+### Only tested
+- Runs pass the checks above.
+- The map, the register and the options are read correctly, and a mistake in the map names its entry.
+- Each new door gets the right route, and only waits for one of the reasons under "When a door waits".
+- Rerouting gives a covered door a new code whenever it can, and keeps just the signs that it has to.
+- An approval or a rerouting is only refused for a reason on this page. For an approval by itself, that's
+  proved, except that its door really would have to wait.
+- The printed report lists just what was found, its signs out of order are neighbors on the walk, and a
   preview's is the same as the real run's.
-- That a save is all or nothing, even in a power cut or beside another run.
-- The Python module and the `directions` command, including that an old address leads to its door.
+- A save is all or nothing, even in a power cut or beside another run.
+- The Python module and `directions` work, including for an old address.
 
-An update of 120,000 doors on 5,000 paths takes 4 to 8 seconds, and about 680 MB. Rerouting half of
-them takes about twice as long, and 1.4 GB. Renaming 45,000 doors adds under a second.
+Many of these tests take random neighborhoods through years of changes, and compare each update with a slow,
+plain model. To run the proofs and the tests, use `stet prove` and `stet test --scripts`.
+
+## Speed
+An update of 120,000 doors on 5,000 paths takes 3 to 8 seconds, and about 680 MB. Rerouting half of
+them takes about twice as long, and 1.2 GB. Renaming 45,000 doors adds under a second.
